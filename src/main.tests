@@ -1,0 +1,23 @@
+// Tests of the whole server. They find each route by themselves, including any that's added later.
+import server/access_test { Customer }
+import server/request_search
+import server/scenarios
+import ./scenes { log_in, sign_up, with_server }
+
+with scenarios
+
+// A customer is a single member. If a test can't make a route work, send that route a request here.
+fn set_up_customer(name: Str) -> Customer {
+  (owner, spare) = (sign_up(name), log_in(name))
+  Customer { people: [owner], leavers: [(spare, spare.new_request("POST", "/logout", ""))] }
+}
+
+test "each route keeps members apart" {
+  set_time_limit(5m)
+  access_test.run(with_server, set_up_customer)
+}
+
+// This fails if a generated request breaks a rule in state.stet, causes a panic or gets a 500.
+test "no sequence of requests breaks a rule" (seed: request_search.Seed) {
+  request_search.run(with_server, seed, set_up_customer)
+}

@@ -1,0 +1,30 @@
+import server/scenarios { anonymous, kill, start, stored_rows }
+import ./scenes { sign_up, with_server }
+
+with scenarios
+
+test "a post is saved once for each idempotency key, and survives a crash" {
+  with_server(() => {
+    ann = sign_up("ann").with_header("idempotency-key", "k")
+    for _ in 0..2 {
+      reply = ann.post("/posts", `{"text":"hello"}`)
+      expect reply.status() == 201
+      expect reply.text_at("author") == "ann" and reply.text_at("text") == "hello"
+    }
+
+    kill()
+    start([])
+    expect stored_rows("posts").size == 1
+  })
+}
+
+test "a post needs a member, and 1 to 4,000 bytes of text" {
+  with_server(() => {
+    ann = sign_up("ann")
+    expect anonymous().post("/posts", `{"text":"hello"}`).status() == 401
+    for (size, status) in [(0, 400), (1, 201), (4_000, 201), (4_001, 400)] {
+      body = json.object().put("text", "a".repeat(size)).finish()
+      expect ann.post("/posts", body).status() == status
+    }
+  })
+}

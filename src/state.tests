@@ -1,0 +1,32 @@
+// These tests break each rule in `State.rules` on purpose. The routes never do, so nothing else
+// would notice if a rule were weakened or removed.
+
+// Returns whether the rules let `user_id` make this edit to `before`.
+fn allows(before: State, user_id: Str, make_edit: fn(edit State)) -> Bool {
+  var after = copy before, tx = saved_state.fake_tx(user_id, Moment.epoch())
+  make_edit(edit after)
+  saved_state.run_rules(before, after, edit tx)
+  tx.broken_rule is none
+}
+
+fn post_by(author: Str, text: PostText = "hello") -> Post {
+  Post { author, text, posted_at: Moment.epoch() }
+}
+
+test "a post is added by its author, and never changes" {
+  var before = State {}
+  before.posts.put("p", post_by("ann"))
+  expect allows(before, "ann", state => state.posts.put("q", post_by("ann")))
+  expect not allows(before, "bo", state => state.posts.put("q", post_by("ann")))
+  expect not allows(before, "ann", state => state.posts.put("p", post_by("ann", "edited")))
+  expect not allows(before, "ann", state => state.posts.remove("p"))
+}
+
+test "a member has at most 50,000 posts" {
+  var before = State {}
+  for i in 1..50_000 { before.posts.put("{i}", post_by("ann")) }
+  expect allows(before, "ann", state => state.posts.put("last", post_by("ann")))
+  before.posts.put("last", post_by("ann"))
+  expect not allows(before, "ann", state => state.posts.put("extra", post_by("ann")))
+  expect allows(before, "bo", state => state.posts.put("extra", post_by("bo")))
+}
