@@ -1,4 +1,5 @@
 // Signing up, logging in and logging out.
+import error
 import server/http { Anyone, NoLimit, Request, Response, SignedIn }
 import server/members
 import server/verbs { Verbs }
@@ -12,6 +13,11 @@ pub fn add_routes(edit router: http.Router<Text>) {
     group.write("POST /join", join)
     group.write("POST /login", log_in)
   })
+}
+
+// Fails with 404 if nobody has that name.
+pub fn id_of(everyone: members.Members, name: Str) -> MemberId {
+  error.found(everyone.by_name(name)).id
 }
 
 pub fn name_of(everyone: members.Members, id: MemberId) -> Text {

@@ -11,12 +11,14 @@ import server/http
 import server/members
 import server/saved_state
 import ./accounts
+import ./follows
 import ./posts
 import ./state { database }
 
 fn add_routes(edit router: http.Router<Text>) {
   accounts.add_routes(edit router)
   posts.add_routes(edit router)
+  follows.add_routes(edit router)
   router.health("/healthz", () => true)
 }
 

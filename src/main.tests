@@ -9,12 +9,19 @@ with scenarios
 // A customer is a single member. If a test can't make a route work, send that route a request here.
 fn set_up_customer(name: Str) -> Customer {
   (owner, spare) = (sign_up(name), log_in(name))
+  _ = sign_up("{name}_friend")
+  _ = owner.put("/following/{name}_friend", "")
+  _ = owner.get("/members/{name}/posts")
   Customer { people: [owner], leavers: [(spare, spare.new_request("POST", "/logout", ""))] }
 }
 
 test "each route keeps members apart" {
   set_time_limit(5m)
-  access_test.run(with_server, set_up_customer)
+  access_test.run(with_server, set_up_customer, [
+    // Any member may read or follow any other.
+    :shared("GET /members/:name/posts"),
+    :shared_input("/following/:name", "name"),
+  ])
 }
 
 // This fails if a generated request breaks a rule in state.stet, causes a panic or gets a 500.

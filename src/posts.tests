@@ -1,5 +1,5 @@
 import server/scenarios { anonymous, kill, start, stored_rows }
-import ./scenes { sign_up, with_server }
+import ./scenes { publish, sign_up, with_server }
 
 with scenarios
 
@@ -26,5 +26,20 @@ test "a post needs a member, and 1 to 4,000 bytes of text" {
       body = json.object().put("text", "a".repeat(size)).finish()
       expect ann.post("/posts", body).status() == status
     }
+  })
+}
+
+test "a member's posts are listed newest first, in parts" {
+  with_server(() => {
+    (ann, bo) = (sign_up("ann"), sign_up("bo"))
+    for text in ["one", "two", "three"] { _ = publish(ann, text) }
+    _ = publish(bo, "not Ann's")
+
+    first = bo.get("/members/ann/posts?limit=2")
+    expect first.text_at("items.0.text") == "three" and first.text_at("items.1.text") == "two"
+    last = bo.get("/members/ann/posts?limit=2&from={first.text_at("next")}")
+    expect last.int_at("items.size") == 1 and last.text_at("items.0.text") == "one"
+    expect last.json_at("next") == "null"
+    expect bo.get("/members/nobody/posts").status() == 404
   })
 }

@@ -16,7 +16,13 @@ pub PostIndexes is store.Indexes<PostId, Post> {
   fn add_keys(edit self, _id: PostId, post: Post) { @author.add(post.author) }
 }
 
-pub type State { pub posts: store.Table<PostId, Post, store.InMemory, PostIndexes> = store.Table() }
+pub type State {
+  pub posts: store.Table<PostId, Post, store.InMemory, PostIndexes> = store.Table(),
+
+  // Since when a reader has followed an author, by reader and author.
+  pub follows: store.Table<(MemberId, MemberId), Moment> = store.Table(),
+}
+
 pub State is store.Tables
 
 pub const database = saved_state.Database<State>.new()
@@ -28,9 +34,10 @@ pub State is saved_state.Stored {
   // saved. Each rule has a test in state.tests.
   fn rules(before: State, after: State, edit tx: Tx) {
     // A new table won't compile until it's listed here.
-    State { posts: _ } = after
+    State { posts: _, follows: _ } = after
 
     guard_posts(before, after, edit tx)
+    guard_follows(before, after, edit tx)
   }
 }
 
@@ -51,5 +58,16 @@ fn guard_posts(before: State, after: State, edit tx: Tx) {
     "a member has at most 50,000 posts",
     within_quota,
     message: "You have too many posts.",
+  )
+}
+
+fn guard_follows(before: State, after: State, edit tx: Tx) {
+  only_own = after.follows.all_changes(before.follows, ((reader, _), _, _) => reader == tx.user_id)
+  tx.guard_rule("only a member chooses whom they follow", only_own)
+
+  tx.guard_rule(
+    "a member follows at most 5,000 others",
+    after.follows.count_under(tx.user_id) <= 5_000,
+    message: "You follow too many members.",
   )
 }

@@ -30,3 +30,21 @@ test "a member has at most 50,000 posts" {
   expect not allows(before, "ann", state => state.posts.put("extra", post_by("ann")))
   expect allows(before, "bo", state => state.posts.put("extra", post_by("bo")))
 }
+
+test "only a member chooses whom they follow" {
+  var before = State {}
+  before.follows.put(("ann", "bo"), Moment.epoch())
+  expect allows(before, "ann", state => state.follows.remove(("ann", "bo")))
+  expect not allows(before, "bo", state => state.follows.remove(("ann", "bo")))
+  expect not allows(before, "cy", state => state.follows.put(("ann", "cy"), Moment.epoch()))
+}
+
+test "a member follows at most 5,000 others" {
+  for (count, is_allowed) in [(5_000, true), (5_001, false)] {
+    expect is_allowed == allows(
+      State {},
+      "ann",
+      state => for i in 0..count { state.follows.put(("ann", "{i}"), Moment.epoch()) },
+    )
+  }
+}
