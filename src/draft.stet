@@ -1,0 +1,78 @@
+// Team-draft interleaving: two rankings fill a page as two captains choose teams. In each round a
+// coin says who picks first, and each takes its best post that isn't on the page yet.
+import server/store
+
+pub type Side = current | proposed
+
+pub fn Side.other(self) -> Side {
+  match self {
+    :current => :proposed
+    :proposed => :current
+  }
+}
+
+pub data Pick { post: Text, picker: Side }
+
+// A page's posts, from the top, and who picked each.
+pub type Lineup { pub readonly picks: List<Pick> = [] }
+  // No post appears twice.
+  // allow(slow-guard): a page has a few dozen posts at most.
+  claim every i in 0..@picks.size {
+    every j in 0..i { @picks[i].post != @picks[j].post }
+  }
+
+  // The two sides' pick counts never differ by more than one.
+  claim -1
+    <= @picks.count(it => it.picker == :current) - @picks.count(it => it.picker == :proposed)
+    <= 1
+
+pub Lineup is store.Row
+
+// Returns none if the post isn't on this page.
+pub fn Lineup.picker_of(self, post: Str) -> Side? {
+  claim (result is none) == every pick in @picks { pick.post != post }
+  claim every pick in @picks {
+    if pick.post == post { result == some(pick.picker) }
+  }
+
+  @picks.first_where(pick => pick.post == post)?.picker
+}
+
+spec fn is_taken(picks: [Pick], post: Str) -> Bool { picks.any(pick => pick.post == post) }
+
+spec fn best_left(order: [Text], picks: [Pick]) -> Text? {
+  order.first_where(post => not is_taken(picks, post))
+}
+
+// Fills a page of `size` posts from two orders of the same posts, or as much of it as they can.
+// `coins` says who picks first in each round of two picks.
+pub fn draft(current: [Text], proposed: [Text], size: Size, coins: [Side]) -> Lineup {
+  require size <= 2 * coins.size
+
+  // The page is only short if one of the orders has run out.
+  claim result.picks.size <= size
+  claim result.picks.size == size
+    or current.all(post => is_taken(result.picks, post))
+    or proposed.all(post => is_taken(result.picks, post))
+
+  // Each pick is the first post in its picker's order that isn't higher on the page.
+  claim every place, pick in result.picks {
+    order = if pick.picker == :current { current } else { proposed }
+    best_left(order, result.picks[..place]) == some(pick.post)
+  }
+
+  var picks = List<Pick>()
+  while picks.size < size {
+    opener = coins[picks.size / 2]
+    picker = if picks.size % 2 == 0 { opener } else { opener.other() }
+    order = match picker {
+      :current => current
+      :proposed => proposed
+    }
+
+    best = order.first_where(post => picks.all(pick => pick.post != post)) else break
+    picks.push(Pick { post: best, picker })
+  }
+
+  Lineup { picks }
+}
