@@ -1,18 +1,25 @@
-// Signing up, logging in and logging out.
+// Signing up, logging in and out, and appointing managers.
 import error
-import server/http { Anyone, NoLimit, Request, Response, SignedIn }
+import server/http { Anyone, NoLimit, Request, Response, SignedIn, Staff }
 import server/members
 import server/verbs { Verbs }
-import ./state { database, MemberId }
+import ./state { database, manager_role, MemberId }
 
 pub fn add_routes(edit router: http.Router<Text>) {
   router.write("POST /logout", log_out)
+  router.write("PUT /managers/:name", appoint)
+  router.write("DELETE /managers/:name", dismiss)
 
   // These hash a password, so they get a longer time limit.
   router.with(members.slow, group => {
     group.write("POST /join", join)
     group.write("POST /login", log_in)
   })
+}
+
+// This one outranks the managers who are appointed later, and so can dismiss them.
+pub fn add_first_manager() {
+  members.add_admin_from_env("MANAGER_NAME", "MANAGER_PASSWORD", database, role: manager_role + 1)
 }
 
 // Fails with 404 if nobody has that name.
@@ -36,4 +43,20 @@ fn log_in(_: Anyone<NoLimit>, request: Request) -> Response {
 
 fn log_out(caller: SignedIn<Text>, request: Request) -> Response {
   members.log_out(request, caller, database)
+}
+
+fn appoint(caller: Staff<Text>, request: Request, name: Str) -> Response {
+  set_role(caller, request, name, manager_role)
+}
+
+fn dismiss(caller: Staff<Text>, request: Request, name: Str) -> Response {
+  set_role(caller, request, name, 0)
+}
+
+// The library refuses with 403 unless the caller outranks that member.
+fn set_role(caller: Staff<Text>, request: Request, name: Str, role: Int) -> Response {
+  database.write(request, caller, (_, tx) => {
+    members.set_role(edit tx, id_of(tx.members, name), role, members.as_staff(caller), database)
+    http.empty(204)
+  })
 }

@@ -13,12 +13,14 @@ import server/saved_state
 import ./accounts
 import ./follows
 import ./posts
-import ./state { database }
+import ./rankings
+import ./state { database, manager_role }
 
 fn add_routes(edit router: http.Router<Text>) {
   accounts.add_routes(edit router)
   posts.add_routes(edit router)
   follows.add_routes(edit router)
+  rankings.add_routes(edit router)
   router.health("/healthz", () => true)
 }
 
@@ -34,12 +36,15 @@ fn main() {
 
   http_config = http.Config {
     max_body: 65_536,
+    staff_role: manager_role,
     logged_params: ["id"],  // The log shows each write's :id, so it mustn't be a secret.
   }
 
   // Check the settings first, since opening the data may upgrade it, and that can't be undone.
   http_config.validate(host)
   with saved_state.Store = database.open() {
+    accounts.add_first_manager()
+
     // Up to four cores serve requests. They share what's provided above, and each has its own
     // copy of anything that's created inside this call.
     cores.each(config.core_count(port), _ => {

@@ -2,7 +2,7 @@
 import server/access_test { Customer }
 import server/request_search
 import server/scenarios
-import ./scenes { log_in, sign_up, with_server }
+import ./scenes { define_ranking, log_in, manager, sign_up, with_server }
 
 with scenarios
 
@@ -12,7 +12,14 @@ fn set_up_customer(name: Str) -> Customer {
   _ = sign_up("{name}_friend")
   _ = owner.put("/following/{name}_friend", "")
   _ = owner.get("/members/{name}/posts")
-  Customer { people: [owner], leavers: [(spare, spare.new_request("POST", "/logout", ""))] }
+  boss = manager()
+  _ = define_ranking(boss, "{name}_hot", 0, 1, 5)
+  Customer {
+    people: [owner],
+    staff: [boss],
+    staff_only: ["/managers/*", "/rankings", "/current-ranking"],
+    leavers: [(spare, spare.new_request("POST", "/logout", ""))],
+  }
 }
 
 test "each route keeps members apart" {

@@ -1,9 +1,11 @@
 // Helpers for the tests that run the real server on a simulated network, disk and clock.
 import json
-import server/scenarios { TestClient, anonymous, as_user }
+import server/scenarios { Reply, TestClient, anonymous, as_user }
 import ./main
 
-pub fn with_server(scene: fn()) { scenarios.run(main.main, scene) }
+pub fn with_server(scene: fn()) {
+  scenarios.run(main.main, settings: ["MANAGER_NAME=boss", "MANAGER_PASSWORD=boss password"], scene)
+}
 
 fn enter(path: Str, name: Str) -> TestClient {
   as_user(name).with_login(anonymous().post(path, "name={name}&password={name}+password", :form))
@@ -13,7 +15,20 @@ pub fn sign_up(name: Str) -> TestClient { enter("/join", name) }
 
 pub fn log_in(name: Str) -> TestClient { enter("/login", name) }
 
+pub fn manager() -> TestClient { log_in("boss") }
+
 // Returns the new post's id.
 pub fn publish(author: TestClient, text: Str) -> Text {
   author.post("/posts", json.object().put("text", text).finish()).text_at("id")
+}
+
+pub fn define_ranking(
+  by: TestClient,
+  name: Str,
+  freshness: Int,
+  closeness: Int,
+  popularity: Int,
+) -> Reply {
+  weights = json.object().put("freshness", freshness).put("closeness", closeness)
+  by.post("/rankings", weights.put("popularity", popularity).put("name", name).finish())
 }

@@ -2,6 +2,10 @@
 // response is sent.
 import server/saved_state { Tx }
 import server/store
+import ./ranking { Ranking }
+
+// A manager has this role or a higher one, and other members have 0.
+pub const manager_role = 1
 
 pub type MemberId = Text
 
@@ -16,16 +20,34 @@ pub PostIndexes is store.Indexes<PostId, Post> {
   fn add_keys(edit self, _id: PostId, post: Post) { @author.add(post.author) }
 }
 
+pub type RankingName = Text where 1 <= it.size <= 100
+
+// The ranking that's there before managers have defined any. It isn't in the table.
+pub const built_in_name: RankingName = "newest"
+const built_in = Ranking { freshness: 100, closeness: 0, popularity: 0 }
+
 pub type State {
   pub posts: store.Table<PostId, Post, store.InMemory, PostIndexes> = store.Table(),
 
   // Since when a reader has followed an author, by reader and author.
   pub follows: store.Table<(MemberId, MemberId), Moment> = store.Table(),
+
+  pub rankings: store.Table<RankingName, Ranking> = store.Table(),
+  pub current_ranking: RankingName = built_in_name,
 }
 
 pub State is store.Tables
 
 pub const database = saved_state.Database<State>.new()
+
+pub fn State.has_ranking(self, name: RankingName) -> Bool {
+  name == built_in_name or @rankings.has(name)
+}
+
+pub fn State.ranking(self, name: RankingName) -> Ranking {
+  if name == built_in_name { return built_in }
+  @rankings.get(name) else panic("a ranking that's in use exists")
+}
 
 pub State is saved_state.Stored {
   keeps_members = true
@@ -34,10 +56,11 @@ pub State is saved_state.Stored {
   // saved. Each rule has a test in state.tests.
   fn rules(before: State, after: State, edit tx: Tx) {
     // A new table won't compile until it's listed here.
-    State { posts: _, follows: _ } = after
+    State { posts: _, follows: _, rankings: _, current_ranking: _ } = after
 
     guard_posts(before, after, edit tx)
     guard_follows(before, after, edit tx)
+    guard_rankings(before, after, edit tx)
   }
 }
 
@@ -69,5 +92,26 @@ fn guard_follows(before: State, after: State, edit tx: Tx) {
     "a member follows at most 5,000 others",
     after.follows.count_under(tx.user_id) <= 5_000,
     message: "You follow too many members.",
+  )
+}
+
+fn guard_rankings(before: State, after: State, edit tx: Tx) {
+  is_manager = tx.role >= manager_role
+  only_added = after.rankings.all_changes(before.rankings, (_, old_ranking, _) => {
+    old_ranking is none and is_manager
+  })
+
+  tx.guard_rule("a ranking is added by a manager, and never changes", only_added)
+
+  tx.guard_rule(
+    "only a manager changes the current ranking, and to one that exists",
+    after.current_ranking == before.current_ranking
+      or (is_manager and after.has_ranking(after.current_ranking)),
+  )
+
+  tx.guard_rule(
+    "there are at most 10,000 rankings",
+    after.rankings.size() <= 10_000,
+    message: "There are too many rankings.",
   )
 }

@@ -1,9 +1,10 @@
 // These tests break each rule in `State.rules` on purpose. The routes never do, so nothing else
 // would notice if a rule were weakened or removed.
 
-// Returns whether the rules let `user_id` make this edit to `before`.
+// Returns whether the rules let `user_id` make this edit to `before`. "boss" is a manager.
 fn allows(before: State, user_id: Str, make_edit: fn(edit State)) -> Bool {
-  var after = copy before, tx = saved_state.fake_tx(user_id, Moment.epoch())
+  role = if user_id == "boss" { manager_role } else { 0 }
+  var after = copy before, tx = saved_state.fake_tx(user_id, Moment.epoch(), role)
   make_edit(edit after)
   saved_state.run_rules(before, after, edit tx)
   tx.broken_rule is none
@@ -46,5 +47,35 @@ test "a member follows at most 5,000 others" {
       "ann",
       state => for i in 0..count { state.follows.put(("ann", "{i}"), Moment.epoch()) },
     )
+  }
+}
+
+const hot = Ranking { freshness: 0, closeness: 0, popularity: 1 }
+
+fn with_hot_ranking() -> State {
+  var state = State {}
+  state.rankings.put("hot", hot)
+  state
+}
+
+test "a ranking is added by a manager, and never changes" {
+  before = with_hot_ranking()
+  expect allows(before, "boss", state => state.rankings.put("hotter", hot))
+  expect not allows(before, "ann", state => state.rankings.put("hotter", hot))
+  expect not allows(before, "boss", state => state.rankings.put("hot", built_in))
+  expect not allows(before, "boss", state => state.rankings.remove("hot"))
+}
+
+test "only a manager changes the current ranking, and to one that exists" {
+  before = with_hot_ranking()
+  expect allows(before, "boss", state => state.current_ranking = "hot")
+  expect not allows(before, "ann", state => state.current_ranking = "hot")
+  expect not allows(before, "boss", state => state.current_ranking = "cold")
+}
+
+test "there are at most 10,000 rankings" {
+  for (count, is_allowed) in [(10_000, true), (10_001, false)] {
+    expect is_allowed
+      == allows(State {}, "boss", state => for i in 0..count { state.rankings.put("{i}", hot) })
   }
 }
