@@ -9,18 +9,26 @@ import server/auth
 import server/config
 import server/http
 import server/members
+import server/private_rows
 import server/saved_state
+import server/saved_state_disk
+import ./access
 import ./accounts
+import ./feed
 import ./follows
 import ./posts
 import ./rankings
 import ./state { database, manager_role }
+
+// A saved page can only be read for its reader. That takes this claim and those in access.stet.
+claim never uses private_rows.read_as except [access.viewer_for, access.writer_for]
 
 fn add_routes(edit router: http.Router<Text>) {
   accounts.add_routes(edit router)
   posts.add_routes(edit router)
   follows.add_routes(edit router)
   rankings.add_routes(edit router)
+  feed.add_routes(edit router)
   router.health("/healthz", () => true)
 }
 
@@ -42,7 +50,7 @@ fn main() {
 
   // Check the settings first, since opening the data may upgrade it, and that can't be undone.
   http_config.validate(host)
-  with saved_state.Store = database.open() {
+  with saved_state.Store = saved_state_disk.open(database) {
     accounts.add_first_manager()
 
     // Up to four cores serve requests. They share what's provided above, and each has its own

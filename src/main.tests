@@ -2,16 +2,20 @@
 import server/access_test { Customer }
 import server/request_search
 import server/scenarios
-import ./scenes { define_ranking, log_in, manager, sign_up, with_server }
+import ./scenes {
+  define_ranking, follow, log_in, manager, open_page, publish, sign_up, with_server,
+}
 
 with scenarios
 
 // A customer is a single member. If a test can't make a route work, send that route a request here.
 fn set_up_customer(name: Str) -> Customer {
   (owner, spare) = (sign_up(name), log_in(name))
-  _ = sign_up("{name}_friend")
-  _ = owner.put("/following/{name}_friend", "")
+  friend = sign_up("{name}_friend")
+  follow(owner, friend)
+  _ = publish(friend, "news for {name}")
   _ = owner.get("/members/{name}/posts")
+  _ = open_page(owner)
   boss = manager()
   _ = define_ranking(boss, "{name}_hot", 0, 1, 5)
   Customer {

@@ -1,4 +1,4 @@
-import server/scenarios { anonymous, kill, start, stored_rows }
+import server/scenarios { anonymous, kill, start }
 import ./scenes { publish, sign_up, with_server }
 
 with scenarios
@@ -14,7 +14,7 @@ test "a post is saved once for each idempotency key, and survives a crash" {
 
     kill()
     start([])
-    expect stored_rows("posts").size == 1
+    expect ann.get("/members/ann/posts").int_at("items.size") == 1
   })
 }
 

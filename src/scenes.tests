@@ -32,3 +32,17 @@ pub fn define_ranking(
   weights = json.object().put("freshness", freshness).put("closeness", closeness)
   by.post("/rankings", weights.put("popularity", popularity).put("name", name).finish())
 }
+
+pub fn follow(reader: TestClient, author: TestClient) {
+  expect reader.put("/following/{author.name}", "").status() == 204
+}
+
+pub fn open_page(reader: TestClient, query: Str = "") -> Reply {
+  page = reader.post("/pages?{query}", "")
+  expect page.status() == 201
+  page
+}
+
+pub fn texts_on(page: Reply) -> List<Text> {
+  List.filled_by(page.int_at("posts.size"), i => page.text_at("posts.{i}.text"))
+}

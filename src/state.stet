@@ -1,7 +1,9 @@
 // The stored data, and the rules that it follows. Each change is synced to a log on disk before its
 // response is sent.
+import server/private_rows { Private }
 import server/saved_state { Tx }
 import server/store
+import ./draft { Lineup }
 import ./ranking { Ranking }
 
 // A manager has this role or a higher one, and other members have 0.
@@ -11,6 +13,7 @@ pub type MemberId = Text
 
 // Ids come from `tx.new_id()`, so a later one sorts after an earlier one.
 pub type PostId = Text
+pub type PageId = Text
 
 pub type PostText = Text where 1 <= it.size <= 4_000
 pub data Post { author: MemberId, text: PostText, posted_at: Moment }
@@ -26,6 +29,9 @@ pub type RankingName = Text where 1 <= it.size <= 100
 pub const built_in_name: RankingName = "newest"
 const built_in = Ranking { freshness: 100, closeness: 0, popularity: 0 }
 
+// A page as it was served.
+pub data Page { served_at: Moment, lineup: Lineup }
+
 pub type State {
   pub posts: store.Table<PostId, Post, store.InMemory, PostIndexes> = store.Table(),
 
@@ -34,6 +40,9 @@ pub type State {
 
   pub rankings: store.Table<RankingName, Ranking> = store.Table(),
   pub current_ranking: RankingName = built_in_name,
+
+  // By reader and id. These far outnumber the other rows, so they're kept on disk.
+  pub pages: store.Table<(MemberId, PageId), Private<Page>, store.OnDisk> = store.Table(),
 }
 
 pub State is store.Tables
@@ -56,11 +65,12 @@ pub State is saved_state.Stored {
   // saved. Each rule has a test in state.tests.
   fn rules(before: State, after: State, edit tx: Tx) {
     // A new table won't compile until it's listed here.
-    State { posts: _, follows: _, rankings: _, current_ranking: _ } = after
+    State { posts: _, follows: _, rankings: _, current_ranking: _, pages: _ } = after
 
     guard_posts(before, after, edit tx)
     guard_follows(before, after, edit tx)
     guard_rankings(before, after, edit tx)
+    guard_pages(before, after, edit tx)
   }
 }
 
@@ -114,4 +124,12 @@ fn guard_rankings(before: State, after: State, edit tx: Tx) {
     after.rankings.size() <= 10_000,
     message: "There are too many rankings.",
   )
+}
+
+fn guard_pages(before: State, after: State, edit tx: Tx) {
+  only_added = after.pages.all_changes(before.pages, ((reader, _), old_page, new_page) => {
+    old_page is none and reader == tx.user_id and new_page is some(page) and page.owner == reader
+  })
+
+  tx.guard_rule("a page is added for its reader, and never changes", only_added)
 }

@@ -79,3 +79,20 @@ test "there are at most 10,000 rankings" {
       == allows(State {}, "boss", state => for i in 0..count { state.rankings.put("{i}", hot) })
   }
 }
+
+// A page of Ann's, on which the proposed ranking picked "p" and the current one picked "q".
+fn anns_page(served_at: Moment = Moment.epoch()) -> Private<Page> {
+  Private("ann", Page { served_at, lineup: draft.draft(["q"], ["p"], 2, [:proposed]) })
+}
+
+test "a page is added for its reader, and never changes" {
+  var before = State {}
+  before.pages.put(("ann", "1"), anns_page())
+  expect allows(before, "ann", state => state.pages.put(("ann", "2"), anns_page()))
+  expect not allows(before, "bo", state => state.pages.put(("ann", "2"), anns_page()))
+  expect not allows(before, "bo", state => state.pages.put(("bo", "2"), anns_page()))
+  expect not allows(before, "ann", state => state.pages.remove(("ann", "1")))
+
+  other = anns_page(Moment.epoch() + 1s)
+  expect not allows(before, "ann", state => state.pages.put(("ann", "1"), other))
+}

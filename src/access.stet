@@ -1,0 +1,28 @@
+// The only ways for a handler to look inside a page. A page is its reader's alone.
+import error
+import server/http
+import server/private_rows { Reader }
+import server/saved_state { Tx }
+import ./state { Page, PageId, State }
+
+// Who is asking. The field is private, so that handlers can't read a row themselves.
+pub check Viewer { reader: Reader }
+
+pub fn viewer_for(caller: http.SignedIn<Text>) -> Viewer {
+  claim result.reader.owner == caller.id
+
+  Viewer { reader: private_rows.read_as(caller.id) }
+}
+
+// Who a change is for, which a handler can't set.
+pub fn writer_for(tx: Tx) -> Viewer {
+  claim result.reader.owner == tx.user_id
+
+  Viewer { reader: private_rows.read_as(tx.user_id) }
+}
+
+// Someone else's page gets 404, as if it didn't exist.
+pub fn page(state: State, viewer: Viewer, id: PageId) -> Page {
+  stored = error.found(state.pages.get((viewer.reader.owner, id)))
+  error.found(stored.read(viewer.reader))
+}
