@@ -1,6 +1,8 @@
 // The routes that serve a reader's pages. Each page is saved before it's sent, and never changes.
+import error
 import json { Json }
 import server/http { Created, Reply, Request, Response, SignedIn }
+import server/jobs
 import server/members
 import server/private_rows { Private }
 import server/saved_state { Tx }
@@ -9,11 +11,14 @@ import ./access
 import ./candidates
 import ./draft { Side }
 import ./posts { PostView }
-import ./state { database, Page, PageId, State }
+import ./state { database, MemberId, Page, PageId, PostId, State }
 
 pub fn add_routes(edit router: http.Router<Text>) {
   router.write("POST /pages", serve)
   router.read("GET /pages/:id", show)
+  router.background(() => {
+    jobs.when_due(database, state => state.pages.times(it => it.expires), forget)
+  })
 }
 
 // A reader isn't told who picked what, since that could sway them.
@@ -29,24 +34,43 @@ fn view(state: State, everyone: members.Members, id: PageId, page: Page) -> Page
 }
 
 type PageSize = Int where 1 <= it <= 50
-data Wanted is http.Query { size: PageSize = 20 }
+
+// `after` is the page that the reader is scrolling on from.
+data Wanted is http.Query { size: PageSize = 20, after: PageId? }
 
 fn serve(caller: SignedIn<Text>, request: Request, wanted: Wanted) -> Response {
   database.write(request, caller, (state, tx) => {
     id = tx.new_id()
-    page = compose(state, tx, wanted.size)
+    page = compose(state, tx, wanted)
     state.pages.insert((tx.user_id, id), Private(tx.user_id, page))
     Created(view(state, tx.members, id, page)).respond()
   })
 }
 
-fn compose(state: State, tx: Tx, size: PageSize) -> Page {
-  offered = candidates.for_reader(state, tx.user_id, tx.now)
+fn compose(state: State, tx: Tx, wanted: Wanted) -> Page {
+  shown = shown_in_scroll(state, access.writer_for(tx), wanted.after)
+  offered = candidates.for_reader(state, tx.user_id, tx.now).filter(it => not shown.has(it.post))
   current = state.ranking(state.current_ranking).order(offered)
-  coins = List.filled_by(size.ceil_div(2), _ => Side.all[Random.below(2)])
+  coins = List.filled_by(wanted.size.ceil_div(2), _ => Side.all[Random.below(2)])
 
   // The current ranking takes both sides' turns, so the page is simply in its order.
-  Page { served_at: tx.now, lineup: draft.draft(current, current, size, coins) }
+  lineup = draft.draft(current, current, wanted.size, coins)
+  Page { served_at: tx.now, previous: wanted.after, lineup }
+}
+
+// Enough to reach the end of a feed one post at a time, and then be sent an empty page.
+const longest_scroll = candidates.window + 1
+
+// Returns the posts on the page `last`, and on those that the reader scrolled through to reach it.
+fn shown_in_scroll(state: State, viewer: access.Viewer, last: PageId?) -> Set<PostId> {
+  var shown = Set<PostId>(), next = copy last
+  for _ in 0..longest_scroll {
+    page = access.page(state, viewer, next else return shown)
+    for pick in page.lineup.picks { shown.add(pick.post) }
+    next = page.previous
+  }
+
+  fail error.conflict("this scroll is too long, so start another", code: "scroll_too_long")
 }
 
 fn show(caller: SignedIn<Text>, request: Request, id: Str) -> PageView {
@@ -55,4 +79,8 @@ fn show(caller: SignedIn<Text>, request: Request, id: Str) -> PageView {
   database.read(request, state => {
     view(state, everyone, id, access.page(state, access.viewer_for(caller), id))
   })
+}
+
+fn forget(edit state: State, edit _tx: Tx, expired: (MemberId, PageId)) {
+  state.pages.remove(expired)
 }

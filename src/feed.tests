@@ -1,4 +1,4 @@
-import server/scenarios { kill, start }
+import server/scenarios { becomes_true, consistently, day, kill, move_clock, start }
 import ./scenes {
   define_ranking, follow, manager, open_page, publish, sign_up, texts_on, with_server,
 }
@@ -51,5 +51,41 @@ test "a page stays as it was served, and only its reader can see it" {
     path = "/pages/{page.text_at("id")}"
     expect ann.get(path).body == page.body
     for other in [bo, boss] { expect other.get(path).status() == 404 }
+  })
+}
+
+test "scrolling on repeats no post, even when new ones arrive" {
+  with_server(() => {
+    (ann, bo) = (sign_up("ann"), sign_up("bo"))
+    follow(ann, bo)
+    for text in ["1", "2", "3", "4"] { _ = publish(bo, text) }
+    first = open_page(ann, "size=2")
+    _ = publish(bo, "5")
+    second = open_page(ann, "size=2&after={first.text_at("id")}")
+    third = open_page(ann, "size=2&after={second.text_at("id")}")
+    expect [first, second, third].map(texts_on) == [["4", "3"], ["5", "2"], ["1"]]
+
+    expect texts_on(open_page(ann, "size=2")) == ["5", "4"]
+    expect bo.post("/pages?after={first.text_at("id")}", "").status() == 404
+  })
+}
+
+test "a scroll has at most 501 pages" {
+  with_server(() => {
+    ann = sign_up("ann")
+    var last = ""
+    for _ in 0..501 { last = open_page(ann, "after={last}").text_at("id") }
+    expect ann.post("/pages?after={last}", "").status() == 409
+  })
+}
+
+test "a page is kept for a week" {
+  with_server(() => {
+    ann = sign_up("ann")
+    path = "/pages/{open_page(ann).text_at("id")}"
+    move_clock(7 * day - 1m)
+    expect consistently(10s, () => ann.get(path).status() == 200)
+    move_clock(1m)
+    expect becomes_true(10s, () => ann.get(path).status() == 404)
   })
 }

@@ -21,7 +21,11 @@ import ./rankings
 import ./state { database, manager_role }
 
 // A saved page can only be read for its reader. That takes this claim and those in access.stet.
-claim never uses private_rows.read_as except [access.viewer_for, access.writer_for]
+claim never uses private_rows.read_as except [
+  access.viewer_for,
+  access.writer_for,
+  state.State.rules,
+]
 
 fn add_routes(edit router: http.Router<Text>) {
   accounts.add_routes(edit router)

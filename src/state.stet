@@ -29,8 +29,19 @@ pub type RankingName = Text where 1 <= it.size <= 100
 pub const built_in_name: RankingName = "newest"
 const built_in = Ranking { freshness: 100, closeness: 0, popularity: 0 }
 
-// A page as it was served.
-pub data Page { served_at: Moment, lineup: Lineup }
+// A page as it was served. `previous` is the page that the reader scrolled on from.
+pub data Page { served_at: Moment, previous: PageId?, lineup: Lineup }
+
+// How long a page is kept.
+pub const page_lifetime = 7 * 24h
+
+pub data PageIndexes { expires: store.Due }
+
+pub PageIndexes is store.Indexes<(MemberId, PageId), Private<Page>> {
+  fn add_keys(edit self, _key: (MemberId, PageId), page: Private<Page>) {
+    @expires.add(page.read_for_index(@expires).served_at + page_lifetime)
+  }
+}
 
 pub type State {
   pub posts: store.Table<PostId, Post, store.InMemory, PostIndexes> = store.Table(),
@@ -42,7 +53,8 @@ pub type State {
   pub current_ranking: RankingName = built_in_name,
 
   // By reader and id. These far outnumber the other rows, so they're kept on disk.
-  pub pages: store.Table<(MemberId, PageId), Private<Page>, store.OnDisk> = store.Table(),
+  pub pages: store.Table<(MemberId, PageId), Private<Page>, store.OnDisk, PageIndexes> =
+    store.Table(),
 }
 
 pub State is store.Tables
@@ -128,8 +140,23 @@ fn guard_rankings(before: State, after: State, edit tx: Tx) {
 
 fn guard_pages(before: State, after: State, edit tx: Tx) {
   only_added = after.pages.all_changes(before.pages, ((reader, _), old_page, new_page) => {
-    old_page is none and reader == tx.user_id and new_page is some(page) and page.owner == reader
+    if new_page is some(page) {
+      old_page is none and reader == tx.user_id and page.owner == reader
+    } else {
+      old_page is some(page) and tx.now >= inspect(page).served_at + page_lifetime
+    }
   })
 
-  tx.guard_rule("a page is added for its reader, and never changes", only_added)
+  tx.guard_rule("a page is added for its reader, and stays the same until it expires", only_added)
+
+  tx.guard_rule(
+    "a member has at most 10,000 pages",
+    after.pages.count_under(tx.user_id) <= 10_000,
+    message: "You have opened too many pages this week.",
+  )
+}
+
+// Only for the rules, which look at any reader's pages.
+fn inspect(stored: Private<Page>) -> Page {
+  stored.read(private_rows.read_as(stored.owner)) else panic("a page's owner can read it")
 }

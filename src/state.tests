@@ -82,10 +82,14 @@ test "there are at most 10,000 rankings" {
 
 // A page of Ann's, on which the proposed ranking picked "p" and the current one picked "q".
 fn anns_page(served_at: Moment = Moment.epoch()) -> Private<Page> {
-  Private("ann", Page { served_at, lineup: draft.draft(["q"], ["p"], 2, [:proposed]) })
+  Private("ann", Page {
+    served_at,
+    previous: none,
+    lineup: draft.draft(["q"], ["p"], 2, [:proposed]),
+  })
 }
 
-test "a page is added for its reader, and never changes" {
+test "a page is added for its reader, and stays the same until it expires" {
   var before = State {}
   before.pages.put(("ann", "1"), anns_page())
   expect allows(before, "ann", state => state.pages.put(("ann", "2"), anns_page()))
@@ -95,4 +99,19 @@ test "a page is added for its reader, and never changes" {
 
   other = anns_page(Moment.epoch() + 1s)
   expect not allows(before, "ann", state => state.pages.put(("ann", "1"), other))
+
+  for (age, may_remove) in [(168h - 1ms, false), (168h, true)] {
+    before.pages.put(("ann", "1"), anns_page(Moment.epoch() - age))
+    expect allows(before, "", state => state.pages.remove(("ann", "1"))) == may_remove
+  }
+}
+
+test "a member has at most 10,000 pages" {
+  for (count, is_allowed) in [(10_000, true), (10_001, false)] {
+    expect is_allowed == allows(
+      State {},
+      "ann",
+      state => for i in 0..count { state.pages.put(("ann", "{i}"), anns_page()) },
+    )
+  }
 }
