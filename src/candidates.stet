@@ -5,14 +5,17 @@ import ./state { MemberId, PostId, State }
 // A feed reaches back this many posts.
 pub const window = 500
 
+// Leaves out the posts that the reader has reacted to. Picking one could earn a ranking nothing.
 pub fn for_reader(state: State, reader: MemberId, now: Moment) -> List<Candidate> {
-  newest_followed(state, reader, window).map(((id, author)) => {
-    post = state.posts.get(id) else panic("an indexed post exists")
+  newest_followed(state, reader, window).filter_map(((id, author)) => {
+    if state.reactions.has((reader, id)) { return none }
+
+    to_author = state.reactions.count_by(it => it.reader_and_author, (reader, author))
     Candidate {
       post: id,
-      age: now - post.posted_at,
-      reactions: 0,
-      reactions_to_author: 0,
+      age: now - state.post(id).posted_at,
+      reactions: state.reactions_to(id),
+      reactions_to_author: Size(to_author),
       author_follows_reader: state.follows.has((author, reader)),
     }
   })

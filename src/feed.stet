@@ -25,11 +25,7 @@ pub fn add_routes(edit router: http.Router<Text>) {
 data PageView is Json { id: PageId, served_at: Moment, posts: List<PostView> }
 
 fn view(state: State, everyone: members.Members, id: PageId, page: Page) -> PageView {
-  shown = page.lineup.picks.map(pick => {
-    post = state.posts.get(pick.post) else panic("a post is never removed")
-    posts.view(everyone, pick.post, post)
-  })
-
+  shown = page.lineup.picks.map(pick => posts.view(state, everyone, pick.post))
   PageView { id, served_at: page.served_at, posts: shown }
 }
 

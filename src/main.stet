@@ -18,6 +18,7 @@ import ./feed
 import ./follows
 import ./posts
 import ./rankings
+import ./reactions
 import ./state { database, manager_role }
 
 // A saved page can only be read for its reader. That takes this claim and those in access.stet.
@@ -33,6 +34,7 @@ fn add_routes(edit router: http.Router<Text>) {
   follows.add_routes(edit router)
   rankings.add_routes(edit router)
   feed.add_routes(edit router)
+  reactions.add_routes(edit router)
   router.health("/healthz", () => true)
 }
 

@@ -3,7 +3,7 @@ import server/access_test { Customer }
 import server/request_search
 import server/scenarios
 import ./scenes {
-  define_ranking, follow, log_in, manager, open_page, publish, sign_up, with_server,
+  define_ranking, follow, log_in, manager, open_page, publish, react, sign_up, with_server,
 }
 
 with scenarios
@@ -13,9 +13,10 @@ fn set_up_customer(name: Str) -> Customer {
   (owner, spare) = (sign_up(name), log_in(name))
   friend = sign_up("{name}_friend")
   follow(owner, friend)
-  _ = publish(friend, "news for {name}")
+  post = publish(friend, "news for {name}")
+  _ = publish(friend, "more for {name}")
   _ = owner.get("/members/{name}/posts")
-  _ = open_page(owner)
+  _ = react(owner, open_page(owner), post)
   boss = manager()
   _ = define_ranking(boss, "{name}_hot", 0, 1, 5)
   Customer {

@@ -5,21 +5,29 @@ import server/members
 import server/verbs { Verbs }
 import ./accounts
 import ./paging { Listing }
-import ./state { database, Post, PostId, PostText }
+import ./state { database, Post, PostId, PostText, State }
 
 pub fn add_routes(edit router: http.Router<Text>) {
   router.write("POST /posts", create)
   router.read("GET /members/:name/posts", list)
 }
 
-pub data PostView is Json { id: PostId, author: Text, text: Text, posted_at: Moment }
+pub data PostView is Json {
+  id: PostId,
+  author: Text,
+  text: Text,
+  posted_at: Moment,
+  reactions: Int,
+}
 
-pub fn view(everyone: members.Members, id: PostId, post: Post) -> PostView {
+pub fn view(state: State, everyone: members.Members, id: PostId) -> PostView {
+  post = state.post(id)
   PostView {
     id,
     author: accounts.name_of(everyone, post.author),
     text: post.text,
     posted_at: post.posted_at,
+    reactions: state.reactions_to(id),
   }
 }
 
@@ -28,9 +36,8 @@ data NewPost is Json { text: PostText }
 fn create(caller: SignedIn<Text>, request: Request, new: NewPost) -> Response {
   database.write(request, caller, (state, tx) => {
     id = tx.new_id()
-    post = Post { author: tx.user_id, text: new.text, posted_at: tx.now }
-    state.posts.insert(id, post)
-    Created(view(tx.members, id, post)).respond()
+    state.posts.insert(id, Post { author: tx.user_id, text: new.text, posted_at: tx.now })
+    Created(view(state, tx.members, id)).respond()
   })
 }
 
@@ -45,6 +52,6 @@ fn list(
   author = accounts.id_of(everyone, name)
   database.read(request, state => {
     posts = state.posts.all_with_key(it => it.author, author).reversed()
-    paging.listing(posts.page(wanted.from, wanted.limit, (id, post) => view(everyone, id, post)))
+    paging.listing(posts.page(wanted.from, wanted.limit, (id, _) => view(state, everyone, id)))
   })
 }

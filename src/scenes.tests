@@ -46,3 +46,7 @@ pub fn open_page(reader: TestClient, query: Str = "") -> Reply {
 pub fn texts_on(page: Reply) -> List<Text> {
   List.filled_by(page.int_at("posts.size"), i => page.text_at("posts.{i}.text"))
 }
+
+pub fn react(reader: TestClient, page: Reply, post: Str) -> Reply {
+  reader.put("/pages/{page.text_at("id")}/reactions/{post}", "")
+}

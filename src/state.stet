@@ -43,6 +43,23 @@ pub PageIndexes is store.Indexes<(MemberId, PageId), Private<Page>> {
   }
 }
 
+// `author` is the post's, and `page` is where the reader saw it.
+pub data Reaction { author: MemberId, page: PageId }
+
+// Reactions are counted through these, so there's no total that could fall out of step with them.
+pub data ReactionIndexes {
+  post: store.Index<PostId>,
+  reader_and_author: store.Index<(MemberId, MemberId)>,
+}
+
+pub ReactionIndexes is store.Indexes<(MemberId, PostId), Reaction> {
+  fn add_keys(edit self, key: (MemberId, PostId), reaction: Reaction) {
+    (reader, post) = key
+    @post.add(post)
+    @reader_and_author.add((reader, reaction.author))
+  }
+}
+
 pub type State {
   pub posts: store.Table<PostId, Post, store.InMemory, PostIndexes> = store.Table(),
 
@@ -55,11 +72,21 @@ pub type State {
   // By reader and id. These far outnumber the other rows, so they're kept on disk.
   pub pages: store.Table<(MemberId, PageId), Private<Page>, store.OnDisk, PageIndexes> =
     store.Table(),
+
+  // By reader and post, so that a member has one reaction to a post at most.
+  pub reactions: store.Table<(MemberId, PostId), Reaction, store.InMemory, ReactionIndexes> =
+    store.Table(),
 }
 
 pub State is store.Tables
 
 pub const database = saved_state.Database<State>.new()
+
+pub fn State.post(self, id: PostId) -> Post { @posts.get(id) else panic("a post is never removed") }
+
+pub fn State.reactions_to(self, post: PostId) -> Size {
+  Size(@reactions.count_by(it => it.post, post))
+}
 
 pub fn State.has_ranking(self, name: RankingName) -> Bool {
   name == built_in_name or @rankings.has(name)
@@ -77,12 +104,13 @@ pub State is saved_state.Stored {
   // saved. Each rule has a test in state.tests.
   fn rules(before: State, after: State, edit tx: Tx) {
     // A new table won't compile until it's listed here.
-    State { posts: _, follows: _, rankings: _, current_ranking: _, pages: _ } = after
+    State { posts: _, follows: _, rankings: _, current_ranking: _, pages: _, reactions: _ } = after
 
     guard_posts(before, after, edit tx)
     guard_follows(before, after, edit tx)
     guard_rankings(before, after, edit tx)
     guard_pages(before, after, edit tx)
+    guard_reactions(before, after, edit tx)
   }
 }
 
@@ -153,6 +181,28 @@ fn guard_pages(before: State, after: State, edit tx: Tx) {
     "a member has at most 10,000 pages",
     after.pages.count_under(tx.user_id) <= 10_000,
     message: "You have opened too many pages this week.",
+  )
+}
+
+fn guard_reactions(before: State, after: State, edit tx: Tx) {
+  only_added = after.reactions.all_changes(before.reactions, ((reader, _), old_reaction, _) => {
+    old_reaction is none and reader == tx.user_id
+  })
+
+  tx.guard_rule("a reaction is added by its reader, and never changes", only_added)
+
+  was_served = after.reactions.all_changes(before.reactions, ((reader, post), _, new_reaction) => {
+    reaction = new_reaction else return true
+    page = inspect(before.pages.get((reader, reaction.page)) else return false)
+    page.lineup.picks.any(pick => pick.post == post)
+  })
+
+  tx.guard_rule("a reaction is to a post on a page that its reader was served", was_served)
+
+  tx.guard_rule(
+    "a member has at most 250,000 reactions",
+    after.reactions.count_under(tx.user_id) <= 250_000,
+    message: "You have too many reactions.",
   )
 }
 

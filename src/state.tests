@@ -115,3 +115,38 @@ test "a member has at most 10,000 pages" {
     )
   }
 }
+
+fn reaction_on(page: PageId) -> Reaction { Reaction { author: "bo", page } }
+
+fn with_anns_pages() -> State {
+  var state = State {}
+  for id in ["1", "2"] { state.pages.put(("ann", id), anns_page()) }
+  state
+}
+
+test "a reaction is added by its reader, and never changes" {
+  var before = with_anns_pages()
+  expect allows(before, "ann", state => state.reactions.put(("ann", "p"), reaction_on("1")))
+  expect not allows(before, "bo", state => state.reactions.put(("ann", "p"), reaction_on("1")))
+
+  before.reactions.put(("ann", "p"), reaction_on("1"))
+  expect not allows(before, "ann", state => state.reactions.put(("ann", "p"), reaction_on("2")))
+  expect not allows(before, "ann", state => state.reactions.remove(("ann", "p")))
+}
+
+test "a reaction is to a post on a page that its reader was served" {
+  for (reader, post, page) in [("ann", "r", "1"), ("ann", "p", "3"), ("bo", "p", "1")] {
+    expect not allows(with_anns_pages(), reader, state => {
+      state.reactions.put((reader, post), reaction_on(page))
+    })
+  }
+}
+
+test "a member has at most 250,000 reactions" {
+  set_time_limit(120s)
+  var before = with_anns_pages()
+  for i in 1..250_000 { before.reactions.put(("ann", "{i}"), reaction_on("1")) }
+  expect allows(before, "ann", state => state.reactions.put(("ann", "p"), reaction_on("1")))
+  before.reactions.put(("ann", "p"), reaction_on("1"))
+  expect not allows(before, "ann", state => state.reactions.put(("ann", "q"), reaction_on("1")))
+}
