@@ -20,6 +20,7 @@ import ./posts
 import ./rankings
 import ./reactions
 import ./state { database, manager_role }
+import ./trials
 
 // A saved page can only be read for its reader. That takes this claim and those in access.stet.
 claim never uses private_rows.read_as except [
@@ -33,6 +34,7 @@ fn add_routes(edit router: http.Router<Text>) {
   posts.add_routes(edit router)
   follows.add_routes(edit router)
   rankings.add_routes(edit router)
+  trials.add_routes(edit router)
   feed.add_routes(edit router)
   reactions.add_routes(edit router)
   router.health("/healthz", () => true)

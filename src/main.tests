@@ -3,7 +3,8 @@ import server/access_test { Customer }
 import server/request_search
 import server/scenarios
 import ./scenes {
-  define_ranking, follow, log_in, manager, open_page, publish, react, sign_up, with_server,
+  begin_trial, define_ranking, set_percent, follow, log_in, manager, open_page, publish, react,
+  sign_up, with_server,
 }
 
 with scenarios
@@ -16,13 +17,16 @@ fn set_up_customer(name: Str) -> Customer {
   post = publish(friend, "news for {name}")
   _ = publish(friend, "more for {name}")
   _ = owner.get("/members/{name}/posts")
-  _ = react(owner, open_page(owner), post)
   boss = manager()
   _ = define_ranking(boss, "{name}_hot", 0, 1, 5)
+  trial = begin_trial(boss, "{name}_hot", 50).text_at("id")
+  _ = set_percent(boss, trial, 100)
+  _ = react(owner, open_page(owner), post)
+  _ = boss.post("/trials/{trial}/end", "")
   Customer {
     people: [owner],
     staff: [boss],
-    staff_only: ["/managers/*", "/rankings", "/current-ranking"],
+    staff_only: ["/managers/*", "/rankings", "/current-ranking", "/trials/*"],
     leavers: [(spare, spare.new_request("POST", "/logout", ""))],
   }
 }

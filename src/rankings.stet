@@ -59,11 +59,18 @@ pub fn check_exists(state: State, name: RankingName) {
   }
 }
 
+pub fn check_no_trial_runs(state: State) {
+  if state.running_trial() is not none {
+    fail error.conflict("end the running trial first", code: "trial_running")
+  }
+}
+
 data Choice is Json { name: RankingName }
 
 fn make_current(caller: Staff<Text>, request: Request, choice: Choice) -> Response {
   database.write(request, caller, (state, _) => {
     check_exists(state, choice.name)
+    check_no_trial_runs(state)
     state.current_ranking = choice.name
     http.json_of(200, view(state, choice.name))
   })

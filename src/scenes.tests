@@ -50,3 +50,11 @@ pub fn texts_on(page: Reply) -> List<Text> {
 pub fn react(reader: TestClient, page: Reply, post: Str) -> Reply {
   reader.put("/pages/{page.text_at("id")}/reactions/{post}", "")
 }
+
+pub fn begin_trial(by: TestClient, proposed: Str, percent: Int) -> Reply {
+  by.post("/trials", json.object().put("proposed", proposed).put("percent", percent).finish())
+}
+
+pub fn set_percent(by: TestClient, trial: Str, percent: Int) -> Reply {
+  by.put("/trials/{trial}/percent", json.object().put("percent", percent).finish())
+}

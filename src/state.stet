@@ -4,6 +4,7 @@ import server/private_rows { Private }
 import server/saved_state { Tx }
 import server/store
 import ./draft { Lineup }
+import ./enrollment { Percent }
 import ./ranking { Ranking }
 
 // A manager has this role or a higher one, and other members have 0.
@@ -14,6 +15,7 @@ pub type MemberId = Text
 // Ids come from `tx.new_id()`, so a later one sorts after an earlier one.
 pub type PostId = Text
 pub type PageId = Text
+pub type TrialId = Text
 
 pub type PostText = Text where 1 <= it.size <= 4_000
 pub data Post { author: MemberId, text: PostText, posted_at: Moment }
@@ -28,6 +30,24 @@ pub type RankingName = Text where 1 <= it.size <= 100
 // The ranking that's there before managers have defined any. It isn't in the table.
 pub const built_in_name: RankingName = "newest"
 const built_in = Ranking { freshness: 100, closeness: 0, popularity: 0 }
+
+pub data Trial {
+  current: RankingName,
+  proposed: RankingName,
+  percent: Percent,
+  started_at: Moment,
+  ended_at: Moment?,
+}
+
+// A trial that's running has this key, which no two may share.
+const running_key = "running"
+pub data TrialIndexes { status: store.Index<Text> }
+
+pub TrialIndexes is store.Indexes<TrialId, Trial> {
+  fn add_keys(edit self, _id: TrialId, trial: Trial) {
+    if trial.ended_at is none { @status.add_unique(running_key) }
+  }
+}
 
 // A page as it was served. `previous` is the page that the reader scrolled on from.
 pub data Page { served_at: Moment, previous: PageId?, lineup: Lineup }
@@ -68,6 +88,7 @@ pub type State {
 
   pub rankings: store.Table<RankingName, Ranking> = store.Table(),
   pub current_ranking: RankingName = built_in_name,
+  pub trials: store.Table<TrialId, Trial, store.InMemory, TrialIndexes> = store.Table(),
 
   // By reader and id. These far outnumber the other rows, so they're kept on disk.
   pub pages: store.Table<(MemberId, PageId), Private<Page>, store.OnDisk, PageIndexes> =
@@ -97,6 +118,8 @@ pub fn State.ranking(self, name: RankingName) -> Ranking {
   @rankings.get(name) else panic("a ranking that's in use exists")
 }
 
+pub fn State.running_trial(self) -> (TrialId, Trial)? { @trials.find(it => it.status, running_key) }
+
 pub State is saved_state.Stored {
   keeps_members = true
 
@@ -104,11 +127,20 @@ pub State is saved_state.Stored {
   // saved. Each rule has a test in state.tests.
   fn rules(before: State, after: State, edit tx: Tx) {
     // A new table won't compile until it's listed here.
-    State { posts: _, follows: _, rankings: _, current_ranking: _, pages: _, reactions: _ } = after
+    State {
+      posts: _,
+      follows: _,
+      rankings: _,
+      current_ranking: _,
+      trials: _,
+      pages: _,
+      reactions: _,
+    } = after
 
     guard_posts(before, after, edit tx)
     guard_follows(before, after, edit tx)
     guard_rankings(before, after, edit tx)
+    guard_trials(before, after, edit tx)
     guard_pages(before, after, edit tx)
     guard_reactions(before, after, edit tx)
   }
@@ -163,6 +195,30 @@ fn guard_rankings(before: State, after: State, edit tx: Tx) {
     "there are at most 10,000 rankings",
     after.rankings.size() <= 10_000,
     message: "There are too many rankings.",
+  )
+}
+
+fn guard_trials(before: State, after: State, edit tx: Tx) {
+  by_manager = after.trials.all_changes(before.trials, (_, _, _) => tx.role >= manager_role)
+  tx.guard_rule("only a manager starts or changes a trial", by_manager)
+
+  only_widened = after.trials.all_changes(before.trials, (_, old_trial, new_trial) => {
+    was = old_trial else return true
+    trial = new_trial else return false
+    was.ended_at is none
+      and trial.percent >= was.percent
+      and trial == Trial { ..was, percent: trial.percent, ended_at: trial.ended_at }
+  })
+
+  tx.guard_rule("a trial is only widened or ended, and then never changes", only_widened)
+
+  tx.guard_rule(
+    "a running trial is against the current ranking",
+    if after.running_trial() is some((_, trial)) {
+      trial.current == after.current_ranking
+    } else {
+      true
+    },
   )
 }
 

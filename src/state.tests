@@ -80,6 +80,44 @@ test "there are at most 10,000 rankings" {
   }
 }
 
+const hot_trial = Trial {
+  current: built_in_name,
+  proposed: "hot",
+  percent: 20,
+  started_at: Moment.epoch(),
+  ended_at: none,
+}
+
+fn with_trial(trial: Trial) -> State {
+  var state = with_hot_ranking()
+  state.trials.put("t", trial)
+  state
+}
+
+fn may_become(user_id: Str, was: Trial, trial: Trial) -> Bool {
+  allows(with_trial(was), user_id, state => state.trials.put("t", trial))
+}
+
+test "only a manager starts or changes a trial" {
+  expect allows(with_hot_ranking(), "boss", state => state.trials.put("t", hot_trial))
+  expect not allows(with_hot_ranking(), "ann", state => state.trials.put("t", hot_trial))
+  expect not may_become("ann", hot_trial, Trial { ..hot_trial, percent: 21 })
+}
+
+test "a trial is only widened or ended, and then never changes" {
+  ended = Trial { ..hot_trial, ended_at: Moment.epoch() }
+  expect may_become("boss", hot_trial, Trial { ..hot_trial, percent: 21 })
+  expect may_become("boss", hot_trial, ended)
+  expect not may_become("boss", hot_trial, Trial { ..hot_trial, percent: 19 })
+  expect not may_become("boss", hot_trial, Trial { ..hot_trial, proposed: built_in_name })
+  expect not may_become("boss", ended, hot_trial)
+  expect not allows(with_trial(hot_trial), "boss", state => state.trials.remove("t"))
+}
+
+test "a running trial is against the current ranking" {
+  expect not allows(with_trial(hot_trial), "boss", state => state.current_ranking = "hot")
+}
+
 // A page of Ann's, on which the proposed ranking picked "p" and the current one picked "q".
 fn anns_page(served_at: Moment = Moment.epoch()) -> Private<Page> {
   Private("ann", Page {

@@ -1,0 +1,94 @@
+// The routes by which managers start, widen and end trials. One runs at a time.
+import error
+import json { Json }
+import server/http { Created, Reply, Request, Response, Staff }
+import server/verbs { Verbs }
+import ./enrollment { Percent }
+import ./paging { Listing }
+import ./rankings { RankingView }
+import ./state { database, RankingName, State, Trial, TrialId }
+
+pub fn add_routes(edit router: http.Router<Text>) {
+  router.read("GET /trials", list)
+  router.write("POST /trials", begin)
+  router.write("PUT /trials/:id/percent", widen)
+  router.write("POST /trials/:id/end", end)
+}
+
+pub data TrialView {
+  id: TrialId,
+  current: RankingView,
+  proposed: RankingView,
+  percent: Percent,
+  started_at: Moment,
+  ended_at: Moment?,
+}
+
+pub TrialView is Json { writes_null = true }
+
+pub fn view(state: State, id: TrialId, trial: Trial) -> TrialView {
+  TrialView {
+    id,
+    current: rankings.view(state, trial.current),
+    proposed: rankings.view(state, trial.proposed),
+    percent: trial.percent,
+    started_at: trial.started_at,
+    ended_at: trial.ended_at,
+  }
+}
+
+fn list(_: Staff<Text>, request: Request, wanted: paging.Wanted) -> Listing<TrialView> {
+  database.read(request, state => {
+    trials = state.trials.all().reversed()
+    paging.listing(trials.page(wanted.from, wanted.limit, (id, trial) => view(state, id, trial)))
+  })
+}
+
+data NewTrial is Json { proposed: RankingName, percent: Percent }
+
+fn begin(caller: Staff<Text>, request: Request, new: NewTrial) -> Response {
+  database.write(request, caller, (state, tx) => {
+    rankings.check_exists(state, new.proposed)
+    rankings.check_no_trial_runs(state)
+    id = tx.new_id()
+    trial = Trial {
+      current: state.current_ranking,
+      proposed: new.proposed,
+      percent: new.percent,
+      started_at: tx.now,
+      ended_at: none,
+    }
+
+    state.trials.insert(id, trial)
+    Created(view(state, id, trial)).respond()
+  })
+}
+
+data Share is Json { percent: Percent }
+
+fn widen(caller: Staff<Text>, request: Request, id: Str, share: Share) -> Response {
+  database.write(request, caller, (state, _) => {
+    var trial = error.found(state.trials.get(id))
+    if trial.ended_at is not none { fail error.conflict("the trial has ended", code: "ended") }
+    if share.percent < trial.percent {
+      fail error.conflict("a trial can only be widened", code: "narrower")
+    }
+
+    trial.percent = share.percent
+    state.trials.put(id, trial)
+    http.json_of(200, view(state, id, trial))
+  })
+}
+
+// Ending a trial again changes nothing.
+fn end(caller: Staff<Text>, request: Request, id: Str) -> Response {
+  database.write(request, caller, (state, tx) => {
+    var trial = error.found(state.trials.get(id))
+    if trial.ended_at is none {
+      trial.ended_at = tx.now
+      state.trials.put(id, trial)
+    }
+
+    http.json_of(200, view(state, id, trial))
+  })
+}
