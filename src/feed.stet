@@ -10,8 +10,9 @@ import server/verbs { Verbs }
 import ./access
 import ./candidates
 import ./draft { Side }
+import ./enrollment
 import ./posts { PostView }
-import ./state { database, MemberId, Page, PageId, PostId, State }
+import ./state { database, MemberId, Page, PageId, PostId, State, Trial, TrialId }
 
 pub fn add_routes(edit router: http.Router<Text>) {
   router.write("POST /pages", serve)
@@ -39,6 +40,11 @@ fn serve(caller: SignedIn<Text>, request: Request, wanted: Wanted) -> Response {
     id = tx.new_id()
     page = compose(state, tx, wanted)
     state.pages.insert((tx.user_id, id), Private(tx.user_id, page))
+    if page.trial is some(trial) and not page.lineup.picks.is_empty() {
+      key = (trial, tx.user_id)
+      if not state.participants.has(key) { state.participants.insert(key, tx.now) }
+    }
+
     Created(view(state, tx.members, id, page)).respond()
   })
 }
@@ -47,11 +53,28 @@ fn compose(state: State, tx: Tx, wanted: Wanted) -> Page {
   shown = shown_in_scroll(state, access.writer_for(tx), wanted.after)
   offered = candidates.for_reader(state, tx.user_id, tx.now).filter(it => not shown.has(it.post))
   current = state.ranking(state.current_ranking).order(offered)
-  coins = List.filled_by(wanted.size.ceil_div(2), _ => Side.all[Random.below(2)])
+  enrolled = trial_for(state, tx.user_id)
 
-  // The current ranking takes both sides' turns, so the page is simply in its order.
-  lineup = draft.draft(current, current, wanted.size, coins)
-  Page { served_at: tx.now, previous: wanted.after, lineup }
+  // Outside a trial the current ranking takes both sides' turns, so the page is in its order.
+  proposed = if enrolled is some((_, trial)) {
+    state.ranking(trial.proposed).order(offered)
+  } else {
+    copy current
+  }
+
+  coins = List.filled_by(wanted.size.ceil_div(2), _ => Side.all[Random.below(2)])
+  Page {
+    served_at: tx.now,
+    previous: wanted.after,
+    trial: enrolled.map(((id, _)) => id),
+    lineup: draft.draft(current, proposed, wanted.size, coins),
+  }
+}
+
+// Returns the running trial, if the reader is in it.
+fn trial_for(state: State, reader: MemberId) -> (TrialId, Trial)? {
+  (id, trial) = try state.running_trial()
+  if enrollment.includes(id, trial.percent, reader) { (id, trial) } else { none }
 }
 
 // Enough to reach the end of a feed one post at a time, and then be sent an empty page.

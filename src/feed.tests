@@ -1,6 +1,7 @@
-import server/scenarios { becomes_true, consistently, day, kill, move_clock, start }
+import server/scenarios { TestClient, becomes_true, consistently, day, kill, move_clock, start }
 import ./scenes {
-  define_ranking, follow, manager, open_page, publish, sign_up, texts_on, with_server,
+  define_ranking, follow, manager, open_page, publish, set_percent, sign_up, Town, texts_on,
+  with_server,
 }
 
 with scenarios
@@ -87,5 +88,51 @@ test "a page is kept for a week" {
     expect consistently(10s, () => ann.get(path).status() == 200)
     move_clock(1m)
     expect becomes_true(10s, () => ann.get(path).status() == 404)
+  })
+}
+
+test "in a trial each round has a pick from each ranking, and either may go first" {
+  with_server(() => {
+    town = Town()
+    ann = town.add_reader("ann")
+    trial = town.try_close(100)
+    pages = Set.of(List.filled_by(60, _ => texts_on(open_page(ann)).join(", ")))
+    expect pages.keys().sorted() == [
+      "close 2, new 2, close 1, new 1",
+      "close 2, new 2, new 1, close 1",
+      "new 2, close 2, close 1, new 1",
+      "new 2, close 2, new 1, close 1",
+    ]
+
+    page = open_page(ann)
+    expect not [trial, "trial", "picker", "proposed"].any(word => page.contains(word))
+
+    _ = town.boss.post("/trials/{trial}/end", "")
+    expect texts_on(open_page(ann)) == ["new 2", "new 1", "close 2", "close 1"]
+  })
+}
+
+fn is_blended_for(reader: TestClient) -> Bool {
+  texts_on(open_page(reader, "size=2")).has("close 2")
+}
+
+test "widening a trial keeps everyone in it, across restarts" {
+  with_server(() => {
+    town = Town()
+    readers = List.filled_by(40, i => town.add_reader("reader{i}"))
+    trial = town.try_close(25)
+    var enrolled = readers.filter(is_blended_for).map(it => it.name)
+    expect 0 < enrolled.size < 25
+
+    for percent in [26, 60, 100] {
+      _ = set_percent(town.boss, trial, percent)
+      kill()
+      start([])
+      now_enrolled = readers.filter(is_blended_for).map(it => it.name)
+      expect enrolled.all(name => now_enrolled.has(name))
+      enrolled = now_enrolled
+    }
+
+    expect enrolled.size == 40
   })
 }

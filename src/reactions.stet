@@ -1,10 +1,10 @@
 // The route for reacting to a post. It names the page that the post was seen on, because the same
-// post may be on several of a reader's pages.
+// post may be on several of a reader's pages, picked by a different ranking on each.
 import error
 import server/http { Request, Response, SignedIn }
 import server/verbs { Verbs }
 import ./access
-import ./state { database, Reaction }
+import ./state { Credit, database, Reaction }
 
 pub fn add_routes(edit router: http.Router<Text>) {
   router.write("PUT /pages/:id/reactions/:post", add)
@@ -15,11 +15,12 @@ pub fn add_routes(edit router: http.Router<Text>) {
 fn add(caller: SignedIn<Text>, request: Request, id: Str, post: Str) -> Response {
   database.write(request, caller, (state, tx) => {
     page = access.page(state, access.writer_for(tx), id)
-    if page.lineup.picker_of(post) is none { fail error.not_found("that post isn't on the page") }
+    side = page.lineup.picker_of(post) else fail error.not_found("that post isn't on the page")
+    credit = page.trial.map(trial => Credit { trial, side })
 
     key = (tx.user_id, post)
     if not state.reactions.has(key) {
-      state.reactions.insert(key, Reaction { author: state.post(post).author, page: id })
+      state.reactions.insert(key, Reaction { author: state.post(post).author, page: id, credit })
     }
 
     http.empty(204)

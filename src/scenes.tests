@@ -58,3 +58,27 @@ pub fn begin_trial(by: TestClient, proposed: Str, percent: Int) -> Reply {
 pub fn set_percent(by: TestClient, trial: Str, percent: Int) -> Reply {
   by.put("/trials/{trial}/percent", json.object().put("percent", percent).finish())
 }
+
+// Sets up two rankings that disagree. The current one, "newest", prefers the posts "new 2" and
+// "new 1". The ranking "close" prefers "close 2" and "close 1", for any reader who is added here.
+pub data Town { boss: TestClient, friend: TestClient, stranger: TestClient }
+
+pub fn Town.new() -> Town {
+  town = Town { boss: manager(), friend: sign_up("friend"), stranger: sign_up("stranger") }
+  _ = define_ranking(town.boss, "close", 0, 1, 0)
+  for text in ["close 1", "close 2"] { _ = publish(town.friend, text) }
+  for text in ["new 1", "new 2"] { _ = publish(town.stranger, text) }
+  town
+}
+
+pub fn Town.add_reader(self, name: Str) -> TestClient {
+  reader = sign_up(name)
+  for author in [@friend, @stranger] { follow(reader, author) }
+  follow(@friend, reader)
+  reader
+}
+
+// Starts a trial of "close", and returns its id.
+pub fn Town.try_close(self, percent: Int) -> Text {
+  begin_trial(@boss, "close", percent).text_at("id")
+}

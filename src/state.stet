@@ -3,7 +3,7 @@
 import server/private_rows { Private }
 import server/saved_state { Tx }
 import server/store
-import ./draft { Lineup }
+import ./draft { Lineup, Side }
 import ./enrollment { Percent }
 import ./ranking { Ranking }
 
@@ -50,7 +50,8 @@ pub TrialIndexes is store.Indexes<TrialId, Trial> {
 }
 
 // A page as it was served. `previous` is the page that the reader scrolled on from.
-pub data Page { served_at: Moment, previous: PageId?, lineup: Lineup }
+// `trial` is none if the page wasn't blended, and then its pickers mean nothing.
+pub data Page { served_at: Moment, previous: PageId?, trial: TrialId?, lineup: Lineup }
 
 // How long a page is kept.
 pub const page_lifetime = 7 * 24h
@@ -63,13 +64,17 @@ pub PageIndexes is store.Indexes<(MemberId, PageId), Private<Page>> {
   }
 }
 
-// `author` is the post's, and `page` is where the reader saw it.
-pub data Reaction { author: MemberId, page: PageId }
+pub data Credit { trial: TrialId, side: Side }
+
+// `author` is the post's, and `page` is where the reader saw it. `credit` is none if that page
+// wasn't blended.
+pub data Reaction { author: MemberId, page: PageId, credit: Credit? }
 
 // Reactions are counted through these, so there's no total that could fall out of step with them.
 pub data ReactionIndexes {
   post: store.Index<PostId>,
   reader_and_author: store.Index<(MemberId, MemberId)>,
+  credit: store.Index<(TrialId, MemberId, Text)>,  // by trial, reader and the side's name
 }
 
 pub ReactionIndexes is store.Indexes<(MemberId, PostId), Reaction> {
@@ -77,6 +82,7 @@ pub ReactionIndexes is store.Indexes<(MemberId, PostId), Reaction> {
     (reader, post) = key
     @post.add(post)
     @reader_and_author.add((reader, reaction.author))
+    if reaction.credit is some(credit) { @credit.add((credit.trial, reader, credit.side.name)) }
   }
 }
 
@@ -89,6 +95,9 @@ pub type State {
   pub rankings: store.Table<RankingName, Ranking> = store.Table(),
   pub current_ranking: RankingName = built_in_name,
   pub trials: store.Table<TrialId, Trial, store.InMemory, TrialIndexes> = store.Table(),
+
+  // When a trial first served a reader any posts, by trial and reader.
+  pub participants: store.Table<(TrialId, MemberId), Moment> = store.Table(),
 
   // By reader and id. These far outnumber the other rows, so they're kept on disk.
   pub pages: store.Table<(MemberId, PageId), Private<Page>, store.OnDisk, PageIndexes> =
@@ -133,6 +142,7 @@ pub State is saved_state.Stored {
       rankings: _,
       current_ranking: _,
       trials: _,
+      participants: _,
       pages: _,
       reactions: _,
     } = after
@@ -141,6 +151,7 @@ pub State is saved_state.Stored {
     guard_follows(before, after, edit tx)
     guard_rankings(before, after, edit tx)
     guard_trials(before, after, edit tx)
+    guard_participants(before, after, edit tx)
     guard_pages(before, after, edit tx)
     guard_reactions(before, after, edit tx)
   }
@@ -222,6 +233,22 @@ fn guard_trials(before: State, after: State, edit tx: Tx) {
   )
 }
 
+fn guard_participants(before: State, after: State, edit tx: Tx) {
+  only_added = after.participants.all_changes(before.participants, ((_, reader), old_row, _) => {
+    old_row is none and reader == tx.user_id
+  })
+
+  tx.guard_rule("a reader joins a trial by their own request, and is never dropped", only_added)
+
+  is_counted = after.pages.all_changes(before.pages, ((reader, _), _, new_page) => {
+    page = inspect(new_page else return true)
+    trial = page.trial else return true
+    page.lineup.picks.is_empty() or after.participants.has((trial, reader))
+  })
+
+  tx.guard_rule("a reader who is served blended posts is in the trial's report", is_counted)
+}
+
 fn guard_pages(before: State, after: State, edit tx: Tx) {
   only_added = after.pages.all_changes(before.pages, ((reader, _), old_page, new_page) => {
     if new_page is some(page) {
@@ -247,13 +274,19 @@ fn guard_reactions(before: State, after: State, edit tx: Tx) {
 
   tx.guard_rule("a reaction is added by its reader, and never changes", only_added)
 
-  was_served = after.reactions.all_changes(before.reactions, ((reader, post), _, new_reaction) => {
+  is_credited = after.reactions.all_changes(before.reactions, ((reader, post), _, new_reaction) => {
     reaction = new_reaction else return true
     page = inspect(before.pages.get((reader, reaction.page)) else return false)
-    page.lineup.picks.any(pick => pick.post == post)
+    page.lineup.picks.any(pick => {
+      pick.post == post
+        and reaction.credit == page.trial.map(trial => Credit { trial, side: pick.picker })
+    })
   })
 
-  tx.guard_rule("a reaction is to a post on a page that its reader was served", was_served)
+  tx.guard_rule(
+    "a reaction is credited to its post's picker on a page that its reader was served",
+    is_credited,
+  )
 
   tx.guard_rule(
     "a member has at most 250,000 reactions",

@@ -119,10 +119,11 @@ test "a running trial is against the current ranking" {
 }
 
 // A page of Ann's, on which the proposed ranking picked "p" and the current one picked "q".
-fn anns_page(served_at: Moment = Moment.epoch()) -> Private<Page> {
+fn anns_page(served_at: Moment = Moment.epoch(), trial: TrialId? = none) -> Private<Page> {
   Private("ann", Page {
     served_at,
     previous: none,
+    trial,
     lineup: draft.draft(["q"], ["p"], 2, [:proposed]),
   })
 }
@@ -154,7 +155,24 @@ test "a member has at most 10,000 pages" {
   }
 }
 
-fn reaction_on(page: PageId) -> Reaction { Reaction { author: "bo", page } }
+test "a reader joins a trial by their own request, and is never dropped" {
+  var before = State {}
+  expect allows(before, "ann", state => state.participants.put(("t", "ann"), Moment.epoch()))
+  expect not allows(before, "bo", state => state.participants.put(("t", "ann"), Moment.epoch()))
+  before.participants.put(("t", "ann"), Moment.epoch())
+  expect not allows(before, "ann", state => state.participants.remove(("t", "ann")))
+}
+
+test "a reader who is served blended posts is in the trial's report" {
+  var before = State {}
+  expect not allows(before, "ann", state => state.pages.put(("ann", "1"), anns_page(trial: "t")))
+  before.participants.put(("t", "ann"), Moment.epoch())
+  expect allows(before, "ann", state => state.pages.put(("ann", "1"), anns_page(trial: "t")))
+}
+
+fn reaction_on(page: PageId, credit: Credit? = none) -> Reaction {
+  Reaction { author: "bo", page, credit }
+}
 
 fn with_anns_pages() -> State {
   var state = State {}
@@ -177,6 +195,23 @@ test "a reaction is to a post on a page that its reader was served" {
     expect not allows(with_anns_pages(), reader, state => {
       state.reactions.put((reader, post), reaction_on(page))
     })
+  }
+}
+
+test "a reaction is credited to its post's picker, and only on a blended page" {
+  var before = with_anns_pages()
+  before.pages.put(("ann", "blended"), anns_page(trial: "t"))
+  to_picker = Credit { trial: "t", side: :proposed }
+  cases = [
+    (reaction_on("blended", to_picker), true),
+    (reaction_on("blended", Credit { ..to_picker, side: :current }), false),
+    (reaction_on("blended", Credit { ..to_picker, trial: "u" }), false),
+    (reaction_on("blended"), false),
+    (reaction_on("1", to_picker), false),
+  ]
+
+  for (reaction, is_allowed) in cases {
+    expect allows(before, "ann", state => state.reactions.put(("ann", "p"), reaction)) == is_allowed
   }
 }
 
