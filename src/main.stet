@@ -19,6 +19,7 @@ import ./follows
 import ./posts
 import ./rankings
 import ./reactions
+import ./reports
 import ./state { database, manager_role }
 import ./trials
 
@@ -37,6 +38,7 @@ fn add_routes(edit router: http.Router<Text>) {
   trials.add_routes(edit router)
   feed.add_routes(edit router)
   reactions.add_routes(edit router)
+  reports.add_routes(edit router)
   router.health("/healthz", () => true)
 }
 

@@ -51,6 +51,11 @@ pub fn react(reader: TestClient, page: Reply, post: Str) -> Reply {
   reader.put("/pages/{page.text_at("id")}/reactions/{post}", "")
 }
 
+pub fn react_to_text(reader: TestClient, page: Reply, text: Str) -> Reply {
+  place = texts_on(page).find(text) else panic("the page doesn't have that post")
+  react(reader, page, page.text_at("posts.{place}.id"))
+}
+
 pub fn begin_trial(by: TestClient, proposed: Str, percent: Int) -> Reply {
   by.post("/trials", json.object().put("proposed", proposed).put("percent", percent).finish())
 }
@@ -82,3 +87,5 @@ pub fn Town.add_reader(self, name: Str) -> TestClient {
 pub fn Town.try_close(self, percent: Int) -> Text {
   begin_trial(@boss, "close", percent).text_at("id")
 }
+
+pub fn report_of(town: Town, trial: Str) -> Reply { town.boss.get("/trials/{trial}/report") }

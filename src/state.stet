@@ -118,6 +118,11 @@ pub fn State.reactions_to(self, post: PostId) -> Size {
   Size(@reactions.count_by(it => it.post, post))
 }
 
+// How many of the reader's reactions that side has earned in the trial.
+pub fn State.credited(self, trial: TrialId, reader: MemberId, side: Side) -> Size {
+  Size(@reactions.count_by(it => it.credit, (trial, reader, side.name)))
+}
+
 pub fn State.has_ranking(self, name: RankingName) -> Bool {
   name == built_in_name or @rankings.has(name)
 }
