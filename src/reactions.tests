@@ -1,6 +1,8 @@
+import tasks
 import server/scenarios
 import ./scenes {
-  define_ranking, follow, manager, open_page, publish, react, sign_up, texts_on, with_server,
+  define_ranking, follow, manager, open_page, publish, react, react_to_text, report_of, Town,
+  sign_up, texts_on, with_server,
 }
 
 with scenarios
@@ -58,5 +60,52 @@ test "a reaction makes its post more popular, and its author closer to that read
     _ = boss.put("/current-ranking", `{"name":"close"}`)
     expect texts_on(open_page(ann)) == ["Bo's", "Cy's"]
     expect texts_on(open_page(di)) == ["Cy's", "Bo's", "liked"]
+  })
+}
+
+test "reactions that arrive at once, from several pages, are each credited once" {
+  with_server(() => {
+    town = Town()
+    readers = ["ann", "bo"].map(name => town.add_reader(name))
+    trial = town.try_close(100)
+    simulate(only: [], () => {
+      _ = tasks.map_index(4, i => {
+        reader = readers[i % 2]
+        page = open_page(reader)
+
+        // The reader's other task may have reacted already, which takes the post off new pages.
+        if texts_on(page).has("close 2") {
+          expect react_to_text(reader, page, "close 2").status() == 204
+        }
+      })
+    })
+
+    report = report_of(town, trial)
+    expect report.json_at("reactions") == `{"current":0,"proposed":2}`
+    expect report.int_at("readers") == 2 and report.int_at("wins") == 2
+  })
+}
+
+// This runs many times, each with a crash, a power loss or a disk's fault at a different moment.
+test "whatever fails, what was acknowledged is kept, and a retry isn't credited twice" {
+  set_time_limit(120s)
+  with_server(() => {
+    town = Town()
+    (ann, bo) = (town.add_reader("ann"), town.add_reader("bo"))
+    trial = town.try_close(100)
+    anns_page = open_page(ann)
+    (reacted, bos_page) = simulate(
+      () => tasks.all(() => react_to_text(ann, anns_page, "close 1"), () => bo.post("/pages", ""))
+    )
+
+    if reacted.end is :status(204) { expect report_of(town, trial).int_at("wins") == 1 }
+    expect react_to_text(ann, anns_page, "close 1").status() == 204
+
+    page = if bos_page.end is :status(201) { bos_page } else { open_page(bo) }
+    expect react_to_text(bo, page, "new 1").status() == 204
+
+    report = report_of(town, trial)
+    expect report.json_at("reactions") == `{"current":1,"proposed":1}`
+    expect report.int_at("readers") == 2
   })
 }

@@ -1,5 +1,7 @@
-import server/scenarios { Reply, TestClient }
-import ./scenes { follow, open_page, publish, react_to_text, report_of, sign_up, Town, with_server }
+import server/scenarios { Reply, TestClient, power_loss, start }
+import ./scenes {
+  follow, open_page, publish, react_to_text, texts_on, report_of, sign_up, Town, with_server,
+}
 
 with scenarios
 
@@ -86,6 +88,71 @@ test "only a manager sees a report" {
     for part in ["report", "readers"] {
       expect town.friend.get("/trials/{trial}/{part}").status() == 403
       expect town.boss.get("/trials/none/{part}").status() == 404
+    }
+  })
+}
+
+type Who = Int where 0 <= it < 3
+type Step = open(Who) | like(page: u8, is_top: Bool) | next_trial | restart
+
+// What a watcher outside the server would have written down.
+data Served { reader: Who, trial: Text, page: Reply }
+data Liked { reader: Who, trial: Text, text: Text }
+
+// In the town, a page with one "new" post and one "close" post shows who picked each. Otherwise a
+// ranking has run out of its favorites, and the picker can't be told from outside.
+fn shows_pickers(page: Reply) -> Bool {
+  texts_on(page).map(text => text.starts_with("close")).sorted() == [false, true]
+}
+
+fn expected_votes(served: [Served], liked: [Liked], trial: Str) -> List<Int> {
+  readers = Set.of(
+    served.filter(it => it.trial == trial and not texts_on(it.page).is_empty()).map(it => it.reader)
+  )
+  leads = readers.map(reader => {
+    own = liked.filter(it => it.trial == trial and it.reader == reader)
+    own.sum(it => if it.text.starts_with("close") { 1 } else { -1 })
+  })
+
+  [leads.size, leads.count(it => it > 0), leads.count(it => it < 0), leads.count(it => it == 0)]
+}
+
+test "reports agree with a watcher's notes" (steps: List<Step>) {
+  set_time_limit(120s)
+  with_server(() => {
+    town = Town()
+    readers = ["ann", "bo", "cy"].map(name => town.add_reader(name))
+    var trial = town.try_close(100), served = List<Served>(), liked = List<Liked>()
+    var all_trials = List.filled(1, trial)
+    for step in steps {
+      match step {
+        :open(reader) => {
+          served.push(Served { reader, trial, page: open_page(readers[reader], "size=2") })
+        }
+        :like(number, is_top) => {
+          clear = served.filter(it => shows_pickers(it.page))
+          if clear.is_empty() { continue }
+          seen = clear[number % clear.size]
+          text = texts_on(seen.page)[if is_top { 0 } else { 1 }]
+          expect react_to_text(readers[seen.reader], seen.page, text).status() == 204
+          if not liked.any(it => it.reader == seen.reader and it.text == text) {
+            liked.push(Liked { reader: seen.reader, trial: seen.trial, text })
+          }
+        }
+        :next_trial => {
+          _ = town.boss.post("/trials/{trial}/end", "")
+          trial = town.try_close(100)
+          all_trials.push(trial)
+        }
+        :restart => {
+          power_loss()
+          start([])
+        }
+      }
+    }
+
+    for id in all_trials {
+      expect votes(report_of(town, id)) == expected_votes(served, liked, id)
     }
   })
 }
