@@ -1,35 +1,72 @@
-// A short check of the built server, with real sockets and files.
+// Runs a trial on the built server, with real sockets and files, and the largest page there can be.
+// slow/largest.py takes the server to its quotas.
 import exec
 import json { Json }
 import settings
 import unix
 import web
 
-data Login is Json { name: Text, password: Text }
-data Joined is Json { token: Text }
-data Draft is Json { text: Text }
+data Session is Json { token: Text }
 data Post is Json { id: Text, text: Text }
+data Page is Json { id: Text, posts: List<Post> }
+data Trial is Json { id: Text }
+data Credits is Json { current: Int, proposed: Int }
+data Report is Json { reactions: Credits, ties: Int }
 
-const longest_post = 4000
+const password = "a long password"
+const longest_post = 4_000
+const largest_page = 50
 
 // Starts the server, and waits until it says that it's ready.
 fn start() -> exec.Child {
   program = settings.program("PROGRAM") else panic("PROGRAM isn't set")
-  options = exec.Start { output: :pipe, error: :inherit, overrides: exec.any_environment() }
+  options = exec.Start {
+    output: :pipe,
+    error: :inherit,
+    env: [
+      exec.Variable { name: "MANAGER_NAME", value: "boss" },
+      exec.Variable { name: "MANAGER_PASSWORD", value: password },
+    ],
+    overrides: exec.any_environment(),
+  }
+
   :started(server) = exec.start(program, options) else panic("the server didn't start")
   if Exec.stream(server, :output)?.next() is none { panic("the server didn't start") }
   server
 }
 
-fn main() {
+fn enter(path: Url, name: Str) -> web.Client {
   url = settings.url("URL") else panic("URL isn't set")
-  var api = web.Client { site: web.site(url) }
+  var client = web.Client { site: web.site(url) }
+  login = json.object().put("name", name).put("password", password).finish()
+  client.auth = web.bearer_from_secret(client.post_json<Session>(path, login).token, url)
+  client
+}
+
+fn put(client: web.Client, path: Url) { _ = client.request(path, web.Request { method: "PUT" }) }
+
+fn main() {
+  var server = start()
+  (boss, ann, bo) = (enter("/login", "boss"), enter("/join", "ann"), enter("/join", "bo"))
+  put(ann, "/following/bo")
+  longest = json.object().put("text", "\u{1}".repeat(longest_post)).finish()  // JSON escapes these.
+  for _ in 0..=largest_page { _ = bo.post_json<Post>("/posts", longest) }
+
+  _ = boss.post("/rankings", :json(`{"name":"hot","freshness":0,"closeness":0,"popularity":1}`))
+  trial = boss.post_json<Trial>("/trials", `{"proposed":"hot","percent":100}`)
+  page = ann.post_json<Page>("/pages?size={largest_page}", "\{}")
+  if page.posts.size != largest_page { panic("the page isn't full") }
+
+  // The page, and who picked each post, are really on the disk.
+  _ = exec.stop(server, :kill, 0s)
   server = start()
-  login = Login { name: "ann", password: "a long password" }
-  token = api.post_json<Joined>("/join", json.encode(login)).token
-  api.auth = web.bearer_from_secret(copy token, url)
-  post = api.post_json<Post>("/posts", json.encode(Draft { text: "a".repeat(longest_post) }))
-  if post.text.size != longest_post { panic("the post was cut short") }
+  if ann.get_json<Page>("/pages/{page.id}") != page { panic("the page has changed") }
+  for post in page.posts + page.posts { put(ann, "/pages/{page.id}/reactions/{post.id}") }
+
+  report = boss.get_json<Report>("/trials/{trial.id}/report")
+  if report != (Report { reactions: Credits { current: 25, proposed: 25 }, ties: 1 }) {
+    panic("each ranking should have half of the reactions")
+  }
 
   // On Windows, :term is a kill.
   stopped = exec.stop(server, :term, 10s)
