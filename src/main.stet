@@ -1,6 +1,6 @@
 // A feed service that blends two rankings into one page, and reports whose picks drew more
-// reactions. NOTES.md lists the rules that must always hold, and state.stet enforces them on every
-// change to the data.
+// reactions. NOTES.md lists the rules that must always hold, and state_rules.stet has those that
+// are enforced on every change to the data.
 
 import cores
 import settings

@@ -164,10 +164,28 @@ test "a reader joins a trial by their own request, and is never dropped" {
 }
 
 test "a reader who is served blended posts is in the trial's report" {
-  var before = State {}
+  var before = with_trial(Trial { ..hot_trial, percent: 100 })
   expect not allows(before, "ann", state => state.pages.put(("ann", "1"), anns_page(trial: "t")))
   before.participants.put(("t", "ann"), Moment.epoch())
   expect allows(before, "ann", state => state.pages.put(("ann", "1"), anns_page(trial: "t")))
+}
+
+test "a page is blended just when its reader is in the running trial" {
+  // Ann's bucket in the trial "t" is 41.
+  cases = [
+    (Trial { ..hot_trial, percent: 42 }, true),
+    (Trial { ..hot_trial, percent: 41 }, false),
+    (Trial { ..hot_trial, percent: 100, ended_at: Moment.epoch() }, false),
+  ]
+
+  for (trial, is_in) in cases {
+    var before = with_trial(trial)
+    before.participants.put(("t", "ann"), Moment.epoch())
+    for (page, is_blended) in [(anns_page(trial: "t"), true), (anns_page(), false)] {
+      expect allows(before, "ann", state => state.pages.put(("ann", "1"), page))
+        == (is_blended == is_in)
+    }
+  }
 }
 
 fn reaction_on(page: PageId, credit: Credit? = none) -> Reaction {

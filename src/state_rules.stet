@@ -1,0 +1,206 @@
+// The rules that every change to the stored data follows. Each has a test in state.tests.
+part of state
+
+pub State is saved_state.Stored {
+  keeps_members = true
+
+  // This runs after every change, whichever route or job made it. If a rule is broken, nothing is
+  // saved. The rules that have a `proved require` are also proved of every route and job.
+  fn rules(before: State, after: State, edit tx: Tx) {
+    // A new table won't compile until it's listed here.
+    State {
+      posts,
+      follows,
+      rankings: _,
+      current_ranking: _,
+      trials: _,
+      participants: _,
+      pages,
+      reactions: _,
+    } = after
+
+    kept_posts = tx.keeps_rule(
+      "a post is added by its author, and never changes",
+      posts.all_changes(before.posts, (_, old_post, new_post) => {
+        old_post is none and new_post is some(post) and post.author == tx.user_id
+      }),
+    )
+    proved require kept_posts
+
+    kept_follows = tx.keeps_rule(
+      "only a member chooses whom they follow",
+      follows.all_changes(before.follows, ((reader, _), _, _) => reader == tx.user_id),
+    )
+    proved require kept_follows
+
+    kept_trials = tx.keeps_rule(
+      "a trial is only widened or ended, and then never changes",
+      trials_only_widen(before, after),
+    )
+    proved require kept_trials
+
+    kept_participants = tx.keeps_rule(
+      "a reader joins a trial by their own request, and is never dropped",
+      participants_stay(before, after, tx),
+    )
+    proved require kept_participants
+
+    kept_counted = tx.keeps_rule(
+      "a reader who is served blended posts is in the trial's report",
+      served_readers_count(before, after),
+    )
+    proved require kept_counted
+
+    kept_pages = tx.keeps_rule(
+      "a page is added for its reader, and is never edited",
+      pages_stay(before, after, tx),
+    )
+    proved require kept_pages
+
+    kept_enrolled = tx.keeps_rule(
+      "a page is blended just when its reader is in the running trial",
+      pages_follow_enrollment(before, after),
+    )
+    proved require kept_enrolled
+
+    kept_reactions = tx.keeps_rule(
+      "a reaction is added by its reader, and never changes",
+      reactions_stay(before, after, tx),
+    )
+    proved require kept_reactions
+
+    kept_credits = tx.keeps_rule(
+      "a reaction is credited to its post's picker on a page that its reader was served",
+      credits_match_pages(before, after),
+    )
+    proved require kept_credits
+
+    // A proof doesn't know that the job which removes pages is only given those that are due.
+    tx.guard_rule(
+      "a page is kept until it expires",
+      pages.all_old_rows(before.pages, page => tx.now >= inspect(page).served_at + page_lifetime),
+    )
+
+    guard_management(before, after, edit tx)
+    guard_quotas(after, edit tx)
+  }
+}
+
+fn trials_only_widen(before: State, after: State) -> Bool {
+  after.trials.all_changes(before.trials, (_, old_trial, new_trial) => {
+    was = old_trial else return true
+    trial = new_trial else return false
+    was.ended_at is none
+      and trial.percent >= was.percent
+      and trial == Trial { ..was, percent: trial.percent, ended_at: trial.ended_at }
+  })
+}
+
+fn participants_stay(before: State, after: State, tx: Tx) -> Bool {
+  after.participants.all_changes(before.participants, ((_, reader), old_row, _) => {
+    old_row is none and reader == tx.user_id
+  })
+}
+
+fn served_readers_count(before: State, after: State) -> Bool {
+  after.pages.all_changes(before.pages, ((reader, _), _, new_page) => {
+    page = inspect(new_page else return true)
+    trial = page.trial else return true
+    page.lineup.picks.is_empty() or after.participants.has((trial, reader))
+  })
+}
+
+fn pages_stay(before: State, after: State, tx: Tx) -> Bool {
+  after.pages.all_changes(before.pages, ((reader, _), old_page, new_page) => {
+    page = new_page else return true
+    old_page is none and reader == tx.user_id and page.owner == reader
+  })
+}
+
+fn pages_follow_enrollment(before: State, after: State) -> Bool {
+  after.pages.all_changes(before.pages, ((reader, _), _, new_page) => {
+    page = inspect(new_page else return true)
+    (id, trial) = before.running_trial() else return page.trial is none
+    is_enrolled = enrollment.includes(id, trial.percent, reader)
+    if is_enrolled { page.trial == id } else { page.trial is none }
+  })
+}
+
+fn reactions_stay(before: State, after: State, tx: Tx) -> Bool {
+  after.reactions.all_changes(before.reactions, ((reader, _), old_reaction, _) => {
+    old_reaction is none and reader == tx.user_id
+  })
+}
+
+fn credits_match_pages(before: State, after: State) -> Bool {
+  after.reactions.all_changes(before.reactions, ((reader, post), _, new_reaction) => {
+    reaction = new_reaction else return true
+    page = inspect(before.pages.get((reader, reaction.page)) else return false)
+    page.lineup.picks.any(pick => {
+      pick.post == post
+        and reaction.credit == page.trial.map(trial => Credit { trial, side: pick.picker })
+    })
+  })
+}
+
+// Only for the rules, which look at any reader's pages.
+fn inspect(stored: Private<Page>) -> Page {
+  stored.read(private_rows.read_as(stored.owner)) else panic("a page's owner can read it")
+}
+
+fn guard_management(before: State, after: State, edit tx: Tx) {
+  is_manager = tx.role >= manager_role
+  only_added = after.rankings.all_changes(before.rankings, (_, old_ranking, _) => {
+    old_ranking is none and is_manager
+  })
+
+  tx.guard_rule("a ranking is added by a manager, and never changes", only_added)
+
+  tx.guard_rule(
+    "only a manager changes the current ranking, and to one that exists",
+    after.current_ranking == before.current_ranking
+      or (is_manager and after.has_ranking(after.current_ranking)),
+  )
+
+  by_manager = after.trials.all_changes(before.trials, (_, _, _) => is_manager)
+  tx.guard_rule("only a manager starts or changes a trial", by_manager)
+
+  if after.running_trial() is some((_, trial)) {
+    is_current = trial.current == after.current_ranking
+    tx.guard_rule("a running trial is against the current ranking", is_current)
+  }
+}
+
+// A request may break these, and then gets 409 and the message. A member only adds their own rows,
+// so it's enough to count the caller's.
+fn guard_quotas(after: State, edit tx: Tx) {
+  tx.guard_rule(
+    "a member has at most 50,000 posts",
+    after.posts.count_by(it => it.author, tx.user_id) <= 50_000,
+    message: "You have too many posts.",
+  )
+
+  tx.guard_rule(
+    "a member follows at most 5,000 others",
+    after.follows.count_under(tx.user_id) <= 5_000,
+    message: "You follow too many members.",
+  )
+
+  tx.guard_rule(
+    "a member has at most 10,000 pages",
+    after.pages.count_under(tx.user_id) <= 10_000,
+    message: "You have opened too many pages this week.",
+  )
+
+  tx.guard_rule(
+    "a member has at most 250,000 reactions",
+    after.reactions.count_under(tx.user_id) <= 250_000,
+    message: "You have too many reactions.",
+  )
+
+  tx.guard_rule(
+    "there are at most 10,000 rankings",
+    after.rankings.size() <= 10_000,
+    message: "There are too many rankings.",
+  )
+}
