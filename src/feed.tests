@@ -1,7 +1,7 @@
 import server/scenarios { TestClient, becomes_true, consistently, day, kill, move_clock, start }
 import ./scenes {
-  define_ranking, follow, manager, open_page, publish, set_percent, sign_up, Town, texts_on,
-  with_server,
+  define_ranking, follow, manager, open_page, publish, report_of, set_percent, sign_up, Town,
+  texts_on, with_server,
 }
 
 with scenarios
@@ -130,6 +130,7 @@ test "widening a trial keeps everyone in it, across restarts" {
       start([])
       now_enrolled = readers.filter(is_blended_for).map(it => it.name)
       expect enrolled.all(name => now_enrolled.has(name))
+      expect report_of(town, trial).int_at("readers") == now_enrolled.size
       enrolled = now_enrolled
     }
 
