@@ -18,3 +18,21 @@
 5. The report counts each reader once, and never names a winner that fewer readers preferred.
 6. Only a manager can change how feeds are ranked, or see a trial. Nobody else can see my pages,
    or post, follow or react as me.
+
+## Other rules that a user would notice
+- A page is chosen from the 500 newest posts of those whom the reader follows, less the ones that
+  the reader has reacted to. Nobody can follow themselves.
+- Any member may follow any other, and read their posts.
+- A reader is never told whether they're in a trial, or who picked a post.
+- A second reaction to a post gets 204 and changes nothing, even from another page.
+- A page is kept for 7 days. After that, reading it, reacting on it or scrolling on from it gets 404.
+  Credits and reports are kept for good.
+- A scroll has at most 501 pages, and can't go on once its first page has expired.
+- Each trial draws its own sample of readers. They're in its report once it has served them a post.
+- A ranking never changes, its name is never reused, and one of its weights has to be above 0.
+- The current ranking can't be changed while a trial runs, and ending a trial doesn't adopt its
+  winner. An ended trial can't be widened or started again.
+- A ranking may be tried against itself, to see what chance alone looks like.
+- A post has 1 to 4,000 bytes of text, and a ranking's name 1 to 100.
+- A member may have 50,000 posts, 5,000 follows, 250,000 reactions and 10,000 unexpired pages, and
+  there may be 10,000 rankings. Past those, a request gets 409.
