@@ -109,3 +109,19 @@ test "whatever fails, what was acknowledged is kept, and a retry isn't credited 
     expect report.int_at("readers") == 2
   })
 }
+
+// Shorter than the race above, so that it's run in many more orders.
+test "two reactions to one post at once are credited once" {
+  with_server(() => {
+    town = Town()
+    ann = town.add_reader("ann")
+    trial = town.try_close(100)
+    pages = [open_page(ann), open_page(ann)]
+    statuses = simulate(only: [], () => {
+      tasks.map(pages, page => react_to_text(ann, page, "close 2").status())
+    })
+
+    expect statuses == [204, 204]
+    expect report_of(town, trial).json_at("reactions") == `{"current":0,"proposed":1}`
+  })
+}
