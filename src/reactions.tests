@@ -110,7 +110,7 @@ test "whatever fails, what was acknowledged is kept, and a retry isn't credited 
   })
 }
 
-// Shorter than the race above, so that it's run in many more orders.
+// Both pages are served first, so that only the two reactions race.
 test "two reactions to one post at once are credited once" {
   with_server(() => {
     town = Town()
