@@ -10,6 +10,9 @@ pub Outcome is Json
 pub data Credits { current: Size, proposed: Size }
 
 pub fn Credits.outcome(self) -> Outcome {
+  claim (result == :win) == (@proposed > @current)
+  claim (result == :loss) == (@current > @proposed)
+
   if @proposed > @current { :win } else if @proposed < @current { :loss } else { :tie }
 }
 
@@ -52,6 +55,9 @@ pub fn Tally.p_value(self) -> F64 {
 
 // Returns the ranking that more readers preferred, or none if as many preferred each.
 pub fn Tally.leader(self) -> Side? {
+  claim (result == :proposed) == (@wins > @losses)
+  claim (result == :current) == (@losses > @wins)
+
   if @wins > @losses { :proposed } else if @losses > @wins { :current } else { none }
 }
 
@@ -59,8 +65,13 @@ const significance = 0.05
 
 // Returns the leader, or none if its lead could well be chance.
 pub fn Tally.winner(self) -> Side? {
-  claim if result == :proposed { @wins > @losses }
-  claim if result == :current { @losses > @wins }
+  // A ranking wins just when more readers preferred it, and the p-value is under 0.05.
+  // - The p-value itself is only tested.
+  claim (result == :proposed) == (@wins > @losses and @p_value() < 0.05)
+  claim (result == :current) == (@losses > @wins and @p_value() < 0.05)
+
+  // A lead of one reader never decides a trial.
+  claim if -1 <= @wins - @losses <= 1 { result is none }
 
   if @p_value() < significance { @leader() } else { none }
 }

@@ -53,3 +53,27 @@ test "a leader only wins if the p-value is under 0.05" {
   expect split(6, 0).winner() == :proposed and split(0, 6).winner() == :current
   expect split(60, 40).winner() is none and split(61, 39).winner() == :proposed
 }
+
+// If neither ranking is better, each reader's vote is a fair coin. This works out the chance of
+// each split by Pascal's triangle, which shares nothing with `p_value`.
+test "equal rankings make a winner under 5% of the time, and no closer split could win too" {
+  var chances: List<F64> = [1.0]
+  for readers in 1..=2_000 {
+    chances = List.filled_by(readers + 1, wins => {
+      ((chances.get(wins - 1) else 0.0) + (chances.get(wins) else 0.0)) / 2.0
+    })
+
+    if readers > 200 and readers % 199 != 0 { continue }
+
+    var false_winner = 0.0, least_likely_undecided = 1.0
+    for wins, chance in chances {
+      if split(wins, readers - wins).winner() is none {
+        least_likely_undecided = min(least_likely_undecided, chance)
+      } else {
+        false_winner += chance
+      }
+    }
+
+    expect false_winner < 0.05 <= false_winner + 2.0 * least_likely_undecided
+  }
+}
