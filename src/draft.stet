@@ -11,6 +11,19 @@ pub fn Side.other(self) -> Side {
   }
 }
 
+// Returns who picks first in each round of a page of `size` posts. Readers react more to the top of
+// a page, so a coin that favored one side would make false winners.
+pub fn toss_coins(size: Size) -> List<Side> {
+  // Each round has a draw of its own, from two values, and each side gets one of those.
+  // - That the system's draws are even is only tested.
+  claim size <= 2 * result.size <= size + 1
+  claim before Random.below(values) { values == 2 }
+  claim result
+    == Random.below.calls.map(draw => if draw.result == 0 { Side.current } else { :proposed })
+
+  List.filled_by(size.ceil_div(2), _ => Side.all[Random.below(2)])
+}
+
 pub data Pick { post: Text, picker: Side }
 
 // A page's posts, from the top, and who picked each.

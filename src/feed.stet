@@ -38,7 +38,7 @@ data Wanted is http.Query { size: PageSize = 20, after: PageId? }
 fn serve(caller: SignedIn<Text>, request: Request, wanted: Wanted) -> Response {
   database.write(request, caller, (state, tx) => {
     id = tx.new_id()
-    page = compose(state, tx, wanted)
+    page = compose(state, tx, wanted, draft.toss_coins(wanted.size))
     state.pages.insert((tx.user_id, id), Private(tx.user_id, page))
     if page.trial is some(trial) and not page.lineup.picks.is_empty() {
       key = (trial, tx.user_id)
@@ -49,7 +49,7 @@ fn serve(caller: SignedIn<Text>, request: Request, wanted: Wanted) -> Response {
   })
 }
 
-fn compose(state: State, tx: Tx, wanted: Wanted) -> Page {
+fn compose(state: State, tx: Tx, wanted: Wanted, coins: [Side]) -> Page {
   shown = shown_in_scroll(state, access.writer_for(tx), wanted.after)
   offered = candidates.for_reader(state, tx.user_id, tx.now).filter(it => not shown.has(it.post))
   current = state.ranking(state.current_ranking).order(offered)
@@ -62,7 +62,6 @@ fn compose(state: State, tx: Tx, wanted: Wanted) -> Page {
     copy current
   }
 
-  coins = List.filled_by(wanted.size.ceil_div(2), _ => Side.all[Random.below(2)])
   Page {
     served_at: tx.now,
     previous: wanted.after,

@@ -2,48 +2,15 @@
 // slow/largest.py takes the server to its quotas.
 import exec
 import json { Json }
-import settings
 import unix
-import web
+import ./built_server { enter, Page, Post, put, start }
 
-data Session is Json { token: Text }
-data Post is Json { id: Text, text: Text }
-data Page is Json { id: Text, posts: List<Post> }
 data Trial is Json { id: Text }
 data Credits is Json { current: Int, proposed: Int }
 data Report is Json { reactions: Credits, ties: Int }
 
-const password = "a long password"
 const longest_post = 4_000
 const largest_page = 50
-
-// Starts the server, and waits until it says that it's ready.
-fn start() -> exec.Child {
-  program = settings.program("PROGRAM") else panic("PROGRAM isn't set")
-  options = exec.Start {
-    output: :pipe,
-    error: :inherit,
-    env: [
-      exec.Variable { name: "MANAGER_NAME", value: "boss" },
-      exec.Variable { name: "MANAGER_PASSWORD", value: password },
-    ],
-    overrides: exec.any_environment(),
-  }
-
-  :started(server) = exec.start(program, options) else panic("the server didn't start")
-  if Exec.stream(server, :output)?.next() is none { panic("the server didn't start") }
-  server
-}
-
-fn enter(path: Url, name: Str) -> web.Client {
-  url = settings.url("URL") else panic("URL isn't set")
-  var client = web.Client { site: web.site(url) }
-  login = json.object().put("name", name).put("password", password).finish()
-  client.auth = web.bearer_from_secret(client.post_json<Session>(path, login).token, url)
-  client
-}
-
-fn put(client: web.Client, path: Url) { _ = client.request(path, web.Request { method: "PUT" }) }
 
 fn main() {
   var server = start()
