@@ -51,9 +51,9 @@ pub fn Lineup.picker_of(self, post: Str) -> Side? {
   @picks.first_where(pick => pick.post == post)?.picker
 }
 
-spec fn is_taken(picks: [Pick], post: Str) -> Bool { picks.any(pick => pick.post == post) }
+pub spec fn is_taken(picks: [Pick], post: Str) -> Bool { picks.any(pick => pick.post == post) }
 
-spec fn best_left(order: [Text], picks: [Pick]) -> Text? {
+pub spec fn best_left(order: [Text], picks: [Pick]) -> Text? {
   order.first_where(post => not is_taken(picks, post))
 }
 
@@ -73,6 +73,9 @@ pub fn draft(current: [Text], proposed: [Text], size: Size, coins: [Side]) -> Li
     order = if pick.picker == :current { current } else { proposed }
     best_left(order, result.picks[..place]) == some(pick.post)
   }
+
+  // A round's coin says who picks first, and then the other side picks.
+  claim every place, pick in result.picks { (pick.picker == coins[place / 2]) == (place % 2 == 0) }
 
   var picks = List<Pick>()
   while picks.size < size {

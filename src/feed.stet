@@ -12,6 +12,7 @@ import ./candidates
 import ./draft { Side }
 import ./enrollment
 import ./posts { PostView }
+import ./ranking { Candidate }
 import ./state { database, MemberId, Page, PageId, PostId, State, Trial, TrialId }
 
 pub fn add_routes(edit router: http.Router<Text>) {
@@ -38,7 +39,8 @@ data Wanted is http.Query { size: PageSize = 20, after: PageId? }
 fn serve(caller: SignedIn<Text>, request: Request, wanted: Wanted) -> Response {
   database.write(request, caller, (state, tx) => {
     id = tx.new_id()
-    page = compose(state, tx, wanted, draft.toss_coins(wanted.size))
+    offered = on_offer(state, tx, wanted.after)
+    page = compose(state, tx, wanted, offered, draft.toss_coins(wanted.size))
     state.pages.insert((tx.user_id, id), Private(tx.user_id, page))
     if page.trial is some(trial) and not page.lineup.picks.is_empty() {
       key = (trial, tx.user_id)
@@ -49,9 +51,39 @@ fn serve(caller: SignedIn<Text>, request: Request, wanted: Wanted) -> Response {
   })
 }
 
-fn compose(state: State, tx: Tx, wanted: Wanted, coins: [Side]) -> Page {
-  shown = shown_in_scroll(state, access.writer_for(tx), wanted.after)
-  offered = candidates.for_reader(state, tx.user_id, tx.now).filter(it => not shown.has(it.post))
+fn on_offer(state: State, tx: Tx, after: PageId?) -> List<Candidate> {
+  shown = shown_in_scroll(state, access.writer_for(tx), after)
+  candidates.for_reader(state, tx.user_id, tx.now).filter(it => not shown.has(it.post))
+}
+
+// Whether each of that side's picks is the first post in `order` that isn't higher on the page.
+spec fn picks_in_order(page: Page, side: Side, order: [Text]) -> Bool {
+  picks = page.lineup.picks
+  every place, pick in picks {
+    if pick.picker == side { draft.best_left(order, picks[..place]) == some(pick.post) }
+  }
+}
+
+fn compose(state: State, tx: Tx, wanted: Wanted, offered: [Candidate], coins: [Side]) -> Page {
+  // Each side picks by its own ranking. Outside a trial, both pick by the current one.
+  claim picks_in_order(result, :current, state.ranking(state.current_ranking).order(offered))
+  claim if result.trial is some(id) {
+    state.trials.row(id) is some(trial)
+      and picks_in_order(result, :proposed, state.ranking(trial.proposed).order(offered))
+  } else {
+    picks_in_order(result, :proposed, state.ranking(state.current_ranking).order(offered))
+  }
+
+  // The coins say who picks first in each round.
+  claim every place, pick in result.lineup.picks {
+    (pick.picker == coins[place / 2]) == (place % 2 == 0)
+  }
+
+  // The page has as many posts as were asked for, or else all that are on offer.
+  claim result.lineup.picks.size <= wanted.size
+  claim result.lineup.picks.size == wanted.size
+    or every candidate in offered { draft.is_taken(result.lineup.picks, candidate.post) }
+
   current = state.ranking(state.current_ranking).order(offered)
   enrolled = trial_for(state, tx.user_id)
 

@@ -44,8 +44,42 @@ fn Ranking.score(self, candidate: Candidate) -> Int {
     + @popularity * popularity(candidate)
 }
 
-// Returns the candidates' posts, best first. Of two with the same score, the newer comes first.
+// Of two posts with the same score, the newer comes first.
+spec fn Ranking.prefers(self, a: Candidate, b: Candidate) -> Bool {
+  @score(a) > @score(b) or (@score(a) == @score(b) and a.post > b.post)
+}
+
+// Returns the candidates' posts, best first.
 pub fn Ranking.order(self, candidates: [Candidate]) -> List<Text> {
+  // No candidate is left out.
+  claim result.size == candidates.size
+  claim every candidate in candidates { result.has(candidate.post) }
+
+  // Each place has a candidate's post, and all that the ranking prefers to it are higher up.
+  // - The scores are only tested.
+  claim every place, post in result {
+    any placed in candidates {
+      placed.post == post and every other in candidates {
+        if @prefers(other, placed) { result[..place].has(other.post) }
+      }
+    }
+  }
+
   scored = candidates.map(candidate => (@score(candidate), candidate.post[..]))
-  scored.sorted().reversed().map(((_, post)) => copy post)
+  best_first = scored.sorted().reversed()
+  prove every entry in best_first {
+    any placed in candidates { entry.0 == @score(placed) and entry.1 == placed.post }
+  }
+
+  prove every other in candidates {
+    any entry in best_first { entry.0 == @score(other) and entry.1 == other.post }
+  }
+
+  prove every i, a in best_first {
+    every j, b in best_first {
+      if a.0 > b.0 or (a.0 == b.0 and a.1 > b.1) { i < j }
+    }
+  }
+
+  best_first.map(((_, post)) => copy post)
 }
