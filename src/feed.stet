@@ -26,7 +26,18 @@ pub fn add_routes(edit router: http.Router<Text>) {
 // A reader isn't told who picked what, since that could sway them.
 data PageView is Json { id: PageId, served_at: Moment, posts: List<PostView> }
 
+// Whether it has just that page's posts, in the page's order, each with its own text.
+spec fn PageView.shows(self, page: Page, state: State) -> Bool {
+  @posts.size == page.lineup.picks.size and every place, shown in @posts {
+    shown.id == page.lineup.picks[place].post
+      and state.posts.row(shown.id) is some(post)
+      and shown.text == post.text
+  }
+}
+
 fn view(state: State, everyone: members.Members, id: PageId, page: Page) -> PageView {
+  claim result.id == id and result.shows(page, state)
+
   shown = page.lineup.picks.map(pick => posts.view(state, everyone, pick.post))
   PageView { id, served_at: page.served_at, posts: shown }
 }
@@ -37,18 +48,39 @@ type PageSize = Int where 1 <= it <= 50
 data Wanted is http.Query { size: PageSize = 20, after: PageId? }
 
 fn serve(caller: SignedIn<Text>, request: Request, wanted: Wanted) -> Response {
-  database.write(request, caller, (state, tx) => {
-    id = tx.new_id()
-    offered = on_offer(state, tx, wanted.after)
-    page = compose(state, tx, wanted, offered, draft.toss_coins(wanted.size))
-    state.pages.insert((tx.user_id, id), Private(tx.user_id, page))
-    if page.trial is some(trial) and not page.lineup.picks.is_empty() {
-      key = (trial, tx.user_id)
-      if not state.participants.has(key) { state.participants.insert(key, tx.now) }
-    }
+  database.write(request, caller, (state, tx) => add_page(edit state, edit tx, wanted))
+}
 
-    Created(view(state, tx.members, id, page)).respond()
-  })
+fn add_page(edit state: State, edit tx: Tx, wanted: Wanted) -> Response {
+  // The page is composed as it was asked for, from all that's on offer, with coins tossed for it.
+  claim before compose(_, _, asked, offered, coins) {
+    asked == wanted
+      and last on_offer returned found
+      and found == offered
+      and last draft.toss_coins returned tossed
+      and tossed == coins
+  }
+
+  // That page is saved under the id in the reply, and the reply's JSON has its posts.
+  claim if succeeds {
+    last compose returned page
+      and last view returned sent
+      and state.saved_page(tx.user_id, sent.id) == page
+      and sent.shows(page, state)
+      and result.bytes() is some(body)
+      and json.spells(body, sent)
+  }
+
+  id = tx.new_id()
+  offered = on_offer(state, tx, wanted.after)
+  page = compose(state, tx, wanted, offered, draft.toss_coins(wanted.size))
+  state.pages.insert((tx.user_id, id), Private(tx.user_id, page))
+  if page.trial is some(trial) and not page.lineup.picks.is_empty() {
+    key = (trial, tx.user_id)
+    if not state.participants.has(key) { state.participants.insert(key, tx.now) }
+  }
+
+  Created(view(state, tx.members, id, page)).respond()
 }
 
 fn on_offer(state: State, tx: Tx, after: PageId?) -> List<Candidate> {
@@ -126,9 +158,23 @@ fn shown_in_scroll(state: State, viewer: access.Viewer, last: PageId?) -> Set<Po
 fn show(caller: SignedIn<Text>, request: Request, id: Str) -> PageView {
   // A page that the caller knows of was served before this, so its authors are here.
   everyone = database.members()
-  database.read(request, state => {
-    view(state, everyone, id, access.page(state, access.viewer_for(caller), id))
-  })
+  database.read(request, state => view_saved(state, everyone, access.viewer_for(caller), id))
+}
+
+fn view_saved(
+  state: State,
+  everyone: members.Members,
+  viewer: access.Viewer,
+  id: PageId,
+) -> PageView {
+  // A reader is shown any saved page of their own, and no other.
+  claim if state.saved_page(viewer.id(), id) is some(page) {
+    succeeds and result.id == id and result.shows(page, state)
+  } else {
+    fails
+  }
+
+  view(state, everyone, id, access.page(state, viewer, id))
 }
 
 fn forget(edit state: State, edit _tx: Tx, expired: (MemberId, PageId)) {

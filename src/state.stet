@@ -135,3 +135,9 @@ pub fn State.ranking(self, name: RankingName) -> Ranking {
 }
 
 pub fn State.running_trial(self) -> (TrialId, Trial)? { @trials.find(it => it.status, running_key) }
+
+// For claims, which may look at any reader's page.
+pub spec fn State.saved_page(self, reader: MemberId, id: PageId) -> Page? {
+  stored = try @pages.row((reader, id))
+  stored.read(private_rows.read_as(reader))
+}
