@@ -25,11 +25,11 @@ fn credits_of(state: State, trial: TrialId, reader: MemberId) -> Credits {
 data Report {
   trial: TrialView,
   reactions: Credits,
-  readers: Int,
-  wins: Int,
-  losses: Int,
-  ties: Int,
-  ties_without_reactions: Int,
+  readers: Size,
+  wins: Size,
+  losses: Size,
+  ties: Size,
+  ties_without_reactions: Size,
   p_value: F64,
   leader: Side?,
   winner: Side?,
@@ -38,26 +38,77 @@ data Report {
 Report is Json { writes_null = true }
 
 fn report(_: Staff<Text>, request: Request, id: Str) -> Report {
-  database.read(request, state => {
-    trial = error.found(state.trials.get(id))
-    readers = state.participants.all().under(id).map(row => credits_of(state, id, row.key().1))
-    tally = outcome.tally(readers)
-    Report {
-      trial: trials.view(state, id, trial),
-      reactions: Credits {
-        current: readers.sum(it => it.current),
-        proposed: readers.sum(it => it.proposed),
-      },
-      readers: readers.size,
-      wins: tally.wins,
-      losses: tally.losses,
-      ties: tally.ties,
-      ties_without_reactions: readers.count(it => it.current == 0 and it.proposed == 0),
-      p_value: tally.p_value(),
-      leader: tally.leader(),
-      winner: tally.winner(),
-    }
-  })
+  database.read(request, state => report_on(state, id))
+}
+
+fn readers_in(state: State, trial: TrialId) -> List<MemberId> {
+  // It has each of the trial's readers once, and nobody else.
+  claim every reader: MemberId {
+    result.has(reader) == state.participants.has((trial, reader))
+  }
+
+  claim every i in 0..result.size {
+    every j in 0..i { result[i] != result[j] }
+  }
+
+  state.participants.keys_in(:under(trial)).map(((_, reader)) => reader)
+}
+
+// How many more of the reader's saved reactions went to the proposed ranking than to the current.
+spec fn lead(state: State, trial: TrialId, reader: MemberId) -> Int {
+  state.saved_credits(trial, reader, :proposed) - state.saved_credits(trial, reader, :current)
+}
+
+fn report_on(state: State, id: TrialId) -> Report {
+  claim succeeds == state.trials.has(id)
+
+  // Each reader counts once, by their saved reactions.
+  spec voters = readers_in(state, id)
+  claim if succeeds {
+    result.readers == voters.size
+      and result.wins == voters.count(it => lead(state, id, it) > 0)
+      and result.losses == voters.count(it => lead(state, id, it) < 0)
+      and result.wins + result.losses + result.ties == result.readers
+  }
+
+  claim if succeeds {
+    result.reactions.current == voters.sum(it => state.saved_credits(id, it, :current))
+      and result.reactions.proposed == voters.sum(it => state.saved_credits(id, it, :proposed))
+  }
+
+  claim if succeeds {
+    result.ties_without_reactions == voters.count(it => {
+      state.saved_credits(id, it, :current) == 0 and state.saved_credits(id, it, :proposed) == 0
+    })
+  }
+
+  // The verdict follows from the numbers beside it.
+  claim if succeeds {
+    votes = outcome.Tally { wins: result.wins, losses: result.losses, ties: result.ties }
+    identical(result.p_value, votes.p_value())
+      and (result.leader == :proposed) == (result.wins > result.losses)
+      and (result.leader == :current) == (result.losses > result.wins)
+      and result.winner == if result.p_value < 0.05 { result.leader } else { none }
+  }
+
+  trial = error.found(state.trials.get(id))
+  readers = readers_in(state, id).map(reader => credits_of(state, id, reader))
+  tally = outcome.tally(readers)
+  Report {
+    trial: trials.view(state, id, trial),
+    reactions: Credits {
+      current: readers.sum(it => it.current),
+      proposed: readers.sum(it => it.proposed),
+    },
+    readers: readers.size,
+    wins: tally.wins,
+    losses: tally.losses,
+    ties: tally.ties,
+    ties_without_reactions: readers.count(it => it.current == 0 and it.proposed == 0),
+    p_value: tally.p_value(),
+    leader: tally.leader(),
+    winner: tally.winner(),
+  }
 }
 
 // `reader` is the id that the member got when they joined.

@@ -120,8 +120,19 @@ pub fn State.reactions_to(self, post: PostId) -> Size {
   Size(@reactions.count_by(it => it.post, post))
 }
 
+// What `credited` finds through an index, counted from the rows themselves.
+pub spec fn State.saved_credits(self, trial: TrialId, reader: MemberId, side: Side) -> Int {
+  earned = @reactions.contents().filter((key, reaction) => {
+    key.0 == reader and reaction.credit == Credit { trial, side }
+  })
+
+  min(earned.size(), 1 << 50)  // The store counts no higher.
+}
+
 // How many of the reader's reactions that side has earned in the trial.
 pub fn State.credited(self, trial: TrialId, reader: MemberId, side: Side) -> Size {
+  claim result == @saved_credits(trial, reader, side)
+
   Size(@reactions.count_by(it => it.credit, (trial, reader, side.name)))
 }
 
