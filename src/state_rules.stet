@@ -83,6 +83,47 @@ pub State is saved_state.Stored {
 
     guard_management(before, after, edit tx)
     guard_quotas(after, edit tx)
+
+    // Only tests can skip the proof, by a limit in package.stet.
+    if not tx.skips_proof {
+      proved require if before.counts_every_credit() { after.counts_every_credit() }
+      proved require if before.keeps_its_readers() { after.keeps_its_readers() }
+    }
+  }
+}
+
+// These two are about all of the rows, and not one change. They hold of a new store, and every
+// change keeps them.
+pub proof fn new_state_is_valid() {
+  claim State {}.counts_every_credit() and State {}.keeps_its_readers()
+}
+
+// No credit is lost: whoever has earned one in a trial, or has a page on which they could, is one
+// of the readers that its report counts.
+spec fn State.counts_every_credit(self) -> Bool {
+  every reader: MemberId {
+    every post: PostId {
+      if @reactions.row((reader, post))?.credit is some(credit) {
+        @participants.has((credit.trial, reader))
+      }
+    }
+      and every id: PageId {
+        if @saved_page(reader, id) is some(page) and page.trial is some(trial) {
+          page.lineup.picks.is_empty() or @participants.has((trial, reader))
+        }
+      }
+  }
+}
+
+// Nobody falls out of a trial: each reader that it has ever counted is within its present share.
+spec fn State.keeps_its_readers(self) -> Bool {
+  every id: TrialId {
+    every reader: MemberId {
+      if @participants.has((id, reader)) {
+        @trials.row(id) is some(trial)
+          and if enrollment.includes(id, trial.percent, reader) returns is_in { is_in }
+      }
+    }
   }
 }
 
