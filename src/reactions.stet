@@ -2,27 +2,42 @@
 // post may be on several of a reader's pages, picked by a different ranking on each.
 import error
 import server/http { Request, Response, SignedIn }
+import server/saved_state { Tx }
 import server/verbs { Verbs }
 import ./access
-import ./state { Credit, database, Reaction }
+import ./draft
+import ./state { Credit, database, PageId, PostId, Reaction, State }
 
 pub fn add_routes(edit router: http.Router<Text>) {
   router.write("PUT /pages/:id/reactions/:post", add)
 }
 
-// Only a member's first reaction to a post counts. Another changes nothing, whichever page it
-// names.
 fn add(caller: SignedIn<Text>, request: Request, id: Str, post: Str) -> Response {
   database.write(request, caller, (state, tx) => {
-    page = access.page(state, access.writer_for(tx), id)
-    side = page.lineup.picker_of(post) else fail error.not_found("that post isn't on the page")
-    credit = page.trial.map(trial => Credit { trial, side })
-
-    key = (tx.user_id, post)
-    if not state.reactions.has(key) {
-      state.reactions.insert(key, Reaction { author: state.post(post).author, page: id, credit })
-    }
-
+    save(edit state, tx, id, post)
     http.empty(204)
   })
+}
+
+fn save(edit state: State, tx: Tx, id: PageId, post: PostId) {
+  // A member can react to any post on a saved page of their own, and to nothing else.
+  spec named = (old state).saved_page(tx.user_id, id)
+  claim succeeds == (named is some(served) and draft.is_taken(served.lineup.picks, post))
+
+  // Their first reaction to a post is saved with the page that they named, which by the rules
+  // decides its credit. Another changes nothing, whichever page it names.
+  claim if (old state).reactions.has((tx.user_id, post)) {
+    identical(state, old state)
+  } else if succeeds {
+    state.reactions.row((tx.user_id, post))?.page == id
+  }
+
+  page = access.page(state, access.writer_for(tx), id)
+  side = page.lineup.picker_of(post) else fail error.not_found("that post isn't on the page")
+  credit = page.trial.map(trial => Credit { trial, side })
+
+  key = (tx.user_id, post)
+  if not state.reactions.has(key) {
+    state.reactions.insert(key, Reaction { author: state.post(post).author, page: id, credit })
+  }
 }
