@@ -8,3 +8,5 @@ limits src/main.stet
   may edit ($DATA or data) including $MORE_DATA
   // No change is let off the proofs in src/state_rules.stet.
   nobody may use saved_state.Tx.skip_proof
+  // No change is made in another member's name.
+  nobody may use saved_state.Tx.act_for

@@ -7,6 +7,9 @@ import ./ranking { Ranking, Weight }
 import ./state { built_in_name, database, RankingName, State }
 
 pub fn add_routes(edit router: http.Router<Text>) {
+  // Each of these routes is for managers alone.
+  claim before http.Router.adds(_, route, _) { route.entry is :staff }
+
   router.read("GET /rankings", list)
   router.write("POST /rankings", create)
   router.write("PUT /current-ranking", make_current)

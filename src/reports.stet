@@ -10,6 +10,9 @@ import ./state { database, MemberId, State, TrialId }
 import ./trials { TrialView }
 
 pub fn add_routes(edit router: http.Router<Text>) {
+  // Each of these routes is for managers alone.
+  claim before http.Router.adds(_, route, _) { route.entry is :staff }
+
   router.read("GET /trials/:id/report", report)
   router.read("GET /trials/:id/readers", list_readers)
 }

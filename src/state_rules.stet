@@ -75,13 +75,37 @@ pub State is saved_state.Stored {
     )
     proved require kept_credits
 
+    is_manager = tx.role >= manager_role
+    kept_rankings = tx.keeps_rule(
+      "a ranking is added by a manager, and never changes",
+      rankings_stay(before, after, is_manager),
+    )
+    proved require kept_rankings
+
+    kept_current = tx.keeps_rule(
+      "only a manager changes the current ranking, and to one that exists",
+      after.current_ranking == before.current_ranking
+        or (is_manager and after.has_ranking(after.current_ranking)),
+    )
+    proved require kept_current
+
+    kept_managed = tx.keeps_rule(
+      "only a manager starts or changes a trial",
+      after.trials.all_changes(before.trials, (_, _, _) => is_manager),
+    )
+    proved require kept_managed
+
     // A proof doesn't know that the job which removes pages is only given those that are due.
     tx.guard_rule(
       "a page is kept until it expires",
       pages.all_old_rows(before.pages, page => tx.now >= inspect(page).served_at + page_lifetime),
     )
 
-    guard_management(before, after, edit tx)
+    if after.running_trial() is some((_, trial)) {
+      is_current = trial.current == after.current_ranking
+      tx.guard_rule("a running trial is against the current ranking", is_current)
+    }
+
     guard_quotas(after, edit tx)
 
     // Only tests can skip the proof, by a limit in package.stet.
@@ -189,27 +213,10 @@ fn inspect(stored: Private<Page>) -> Page {
   stored.read(private_rows.read_as(stored.owner)) else panic("a page's owner can read it")
 }
 
-fn guard_management(before: State, after: State, edit tx: Tx) {
-  is_manager = tx.role >= manager_role
-  only_added = after.rankings.all_changes(before.rankings, (_, old_ranking, _) => {
+fn rankings_stay(before: State, after: State, is_manager: Bool) -> Bool {
+  after.rankings.all_changes(before.rankings, (_, old_ranking, _) => {
     old_ranking is none and is_manager
   })
-
-  tx.guard_rule("a ranking is added by a manager, and never changes", only_added)
-
-  tx.guard_rule(
-    "only a manager changes the current ranking, and to one that exists",
-    after.current_ranking == before.current_ranking
-      or (is_manager and after.has_ranking(after.current_ranking)),
-  )
-
-  by_manager = after.trials.all_changes(before.trials, (_, _, _) => is_manager)
-  tx.guard_rule("only a manager starts or changes a trial", by_manager)
-
-  if after.running_trial() is some((_, trial)) {
-    is_current = trial.current == after.current_ranking
-    tx.guard_rule("a running trial is against the current ranking", is_current)
-  }
 }
 
 // A request may break these, and then gets 409 and the message. A member only adds their own rows,

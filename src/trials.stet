@@ -9,6 +9,9 @@ import ./rankings { RankingView }
 import ./state { database, RankingName, State, Trial, TrialId }
 
 pub fn add_routes(edit router: http.Router<Text>) {
+  // Each of these routes is for managers alone.
+  claim before http.Router.adds(_, route, _) { route.entry is :staff }
+
   router.read("GET /trials", list)
   router.write("POST /trials", begin)
   router.write("PUT /trials/:id/percent", widen)
