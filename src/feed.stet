@@ -24,7 +24,7 @@ pub fn add_routes(edit router: http.Router<Text>) {
 }
 
 // A reader isn't told who picked what, since that could sway them.
-data PageView is Json { id: PageId, served_at: Moment, posts: List<PostView> }
+pub data PageView is Json { id: PageId, served_at: Moment, posts: List<PostView> }
 
 // Whether it has just that page's posts, in the page's order, each with its own text.
 spec fn PageView.shows(self, page: Page, state: State) -> Bool {
@@ -35,7 +35,7 @@ spec fn PageView.shows(self, page: Page, state: State) -> Bool {
   }
 }
 
-fn view(state: State, everyone: members.Members, id: PageId, page: Page) -> PageView {
+pub fn view(state: State, everyone: members.Members, id: PageId, page: Page) -> PageView {
   claim result.id == id and result.shows(page, state)
 
   shown = page.lineup.picks.map(pick => posts.view(state, everyone, pick.post))
@@ -69,6 +69,13 @@ fn add_page(edit state: State, edit tx: Tx, wanted: Wanted) -> Response {
       and sent.shows(page, state)
       and result.bytes() is some(body)
       and json.spells(body, sent)
+  }
+
+  // The reply has nothing but that page's view, not even a header, so privacy.stet covers it.
+  claim if succeeds {
+    last compose returned page
+      and last view returned sent
+      and identical(result, http.json_of(201, view(state, tx.members, sent.id, page)))
   }
 
   id = tx.new_id()
@@ -161,7 +168,7 @@ fn show(caller: SignedIn<Text>, request: Request, id: Str) -> PageView {
   database.read(request, state => view_saved(state, everyone, access.viewer_for(caller), id))
 }
 
-fn view_saved(
+pub fn view_saved(
   state: State,
   everyone: members.Members,
   viewer: access.Viewer,
@@ -169,7 +176,7 @@ fn view_saved(
 ) -> PageView {
   // A reader is shown any saved page of their own, and no other.
   claim if state.saved_page(viewer.id(), id) is some(page) {
-    succeeds and result.id == id and result.shows(page, state)
+    succeeds and result == view(state, everyone, id, page)
   } else {
     fails
   }

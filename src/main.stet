@@ -17,6 +17,7 @@ import ./accounts
 import ./feed
 import ./follows
 import ./posts
+import ./privacy
 import ./rankings
 import ./reactions
 import ./reports
