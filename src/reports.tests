@@ -1,4 +1,4 @@
-import server/scenarios { Reply, TestClient, power_loss, start }
+import server/scenarios { Reply, TestClient, becomes_true, day, move_clock, power_loss, start }
 import ./scenes {
   follow, open_page, publish, react_to_text, texts_on, report_of, sign_up, Town, with_server,
 }
@@ -78,6 +78,47 @@ test "a reaction goes to the trial that served its page, and not to the one that
     _ = react_to_text(ann, in_first, "close 1")
     expect report_of(town, first).json_at("reactions") == `{"current":0,"proposed":1}`
     expect report_of(town, second).json_at("reactions") == `{"current":0,"proposed":0}`
+  })
+}
+
+test "each place on a long page, and on one that's scrolled to, is credited to its picker" {
+  with_server(() => {
+    town = Town()
+    ann = town.add_reader("ann")
+    for i in 3..=60 { _ = publish(town.friend, "close {i}") }
+    for i in 3..=62 { _ = publish(town.stranger, "new {i}") }
+    trial = town.try_close(100)
+    first = open_page(ann, "size=50")
+    second = open_page(ann, "size=49&after={first.text_at("id")}")
+    third = open_page(ann, "size=7&after={second.text_at("id")}")
+
+    var current = 0, proposed = 0
+    for page in [second, first, third] {
+      for text in texts_on(page) {
+        expect react_to_text(ann, page, text).status() == 204
+        if text.starts_with("close") { proposed += 1 } else { current += 1 }
+        expected = json.object().put("current", current).put("proposed", proposed).finish()
+        expect report_of(town, trial).json_at("reactions") == expected
+      }
+    }
+
+    expect current + proposed == 106
+  })
+}
+
+test "credits outlast the page that they were earned on" {
+  with_server(() => {
+    town = Town()
+    ann = town.add_reader("ann")
+    trial = town.try_close(100)
+    page = open_page(ann)
+    _ = react_to_text(ann, page, "close 1")
+
+    move_clock(7 * day)
+    expect becomes_true(10s, () => ann.get("/pages/{page.text_at("id")}").status() == 404)
+    expect react_to_text(ann, page, "new 1").status() == 404
+    expect ann.post("/pages?after={page.text_at("id")}", "").status() == 404
+    expect votes(report_of(town, trial)) == [1, 1, 0, 0]
   })
 }
 
