@@ -11,6 +11,7 @@ test "a trial can be widened until it ends, and never narrowed" {
     begun = begin_trial(boss, "hot", 10)
     expect begun.status() == 201 and begun.json_at("ended_at") == "null"
     expect begun.text_at("current.name") == "newest" and begun.text_at("proposed.name") == "hot"
+    expect begun.int_at("percent") == 10 and boss.get("/trials").json_at("items.0") == begun.body
 
     id = begun.text_at("id")
     for (percent, status) in [(10, 200), (30, 200), (29, 409), (0, 400), (101, 400)] {
