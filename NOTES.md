@@ -15,15 +15,17 @@
 2. On a page, the two rankings' pick counts never differ by more than one.
 3. When I widen a trial, everyone who was in it stays in it.
 4. My reaction is credited once, to the ranking that picked the post on the page I was served.
-5. The report counts each reader once, and never names a winner that fewer readers preferred.
+5. The report counts each reader once, by all of their credits. It names a winner just when more
+   readers preferred that ranking and the p-value is under 0.05.
 6. Only a manager can change how feeds are ranked, or see a trial. Nobody else can see my pages,
    or post, follow or react as me.
+7. As a reader, I'm never told whether I'm in a trial, or who picked a post.
+8. Neither ranking is favored: each is as likely as the other to pick first in a round.
 
 ## Other rules that a user would notice
 - A page is chosen from the 500 newest posts of those whom the reader follows, less the ones that
   the reader has reacted to. Nobody can follow themselves.
 - Any member may follow any other, and read their posts.
-- A reader is never told whether they're in a trial, or who picked a post.
 - A second reaction to a post gets 204 and changes nothing, even from another page.
 - A page is kept for 7 days. After that, reading it, reacting on it or scrolling on from it gets 404.
   Credits and reports are kept for good.

@@ -79,25 +79,57 @@ makes a false one much likelier than 5%.
 
 ## What's proved, and what's only tested
 
-Proved, taking the library's store and sign-in on trust:
-- No saved page has a post twice, and its two pick counts differ by one at most. Each pick is the
-  first post left in its picker's order, and a page is only short if an order has run out. Writing
-  the saved page into the reply is only tested.
-- A trial's share never shrinks, and a reader who is in at one share is in at every wider one. A page
-  is marked as a trial's just when that trial is running and its reader is in it.
-- A member has one reaction to a post at most, and it never changes. It's credited to the trial and
-  the picker that are saved with the page that it names, which is one of that member's own.
-- A reader who was served blended posts stays among the trial's readers. Given each reader's
-  credits, each counts once as a win, a loss or a tie, and a winner is the ranking that more readers
-  preferred. Counting those credits and writing the report are only tested.
-- Posts, follows and reactions are only saved by the member whose they are.
+The proofs take the library's store and sign-in on trust. Those about what's saved cover every route
+and job. Those about a reply stop at the function that its handler calls, so reading the request,
+passing it to that function and sending the result are only tested. So is writing a reply as JSON,
+except for a new page.
 
-Checked on every change, at run time: only managers change rankings and trials, one trial runs at
-a time, a page isn't removed early, and the quotas in NOTES.md.
+**Pages**
+- Proved: no saved page has a post twice, and its two pick counts differ by one at most.
+- Proved: each pick is the best-scoring post left on offer, by its picker's own ranking, or by the
+  current one outside a trial. A page is only short if it has all that's on offer.
+- Proved: each round has its own random draw from two values, which decides who picks first.
+- Proved: a reply that shows a page, new or again, has just the saved page's posts, in its order.
+- Only tested: the scores, finding the posts on offer, scrolling, and that a fair request for a new
+  page isn't refused. src/model.tests compares those with a plain model, on pages of up to 50.
+- Only tested: that the draws are even. test/coins.stet measures 62,500 rounds on the built server,
+  and fails if a side leads more than 51.2% of them, or 56% at any one place on the page.
 
-Only tested: the scores, finding a page's candidates and giving each side its own ranking's order,
-scrolling, the fairness of the coins and of a trial's sample, the p-value, who may read what, and
-what survives crashes, disk faults and simultaneous requests.
+**Trials**
+- Proved: a trial's share never shrinks, a reader who is in at one share is in at every wider one,
+  and everyone whom a trial has counted is still within its share. A page is marked as a trial's
+  just when that trial is running and its reader is in it.
+- Only tested: that a share of n percent has about that many readers, and that a manager's fair
+  request to start, widen or end a trial is carried out.
+
+**Reactions and reports**
+- Proved: a member has one reaction to a post at most, and it never changes. It's credited to the
+  trial and the picker that are saved with the page that it names, which is one of that member's
+  own. They can react to any post on such a page, within their quota.
+- Proved: a reader who was served blended posts, or has a credited reaction, is among the trial's
+  readers for good. Its report counts each of them once, as a win, a loss or a tie by their saved
+  reactions, and its totals are the sums of those reactions.
+- Proved: a report names a winner just when more readers preferred that ranking and the p-value of
+  its wins and losses is under 0.05. A lead of one reader never wins.
+- Only tested: the list of a trial's readers, and the p-value itself, including that equal rankings
+  make a winner less than 5% of the time.
+
+**Who may do and see what**
+- Proved: posts, follows and reactions are only saved by the member whose they are. Only a manager
+  changes rankings and trials, or can call the routes that show those and the reports.
+- Proved: `GET /pages/:id` only shows the caller's own page, and its reply or refusal is the same
+  whatever pages others have.
+- Proved: given a page's id, time and posts, the reply that shows it is the same whoever picked the
+  posts, whatever trials there are, and whoever was credited with reactions.
+- Only tested: that no other reply to a reader tells of a trial, a picker or someone else's page
+  (src/privacy.tests), and who may appoint and dismiss managers.
+- Not hidden: the posts' order, and how long a reply takes. A reader who opens several pages and
+  sees them shuffled can guess that they're in a trial.
+
+Checked on every change, at run time: one trial runs at a time, it's against the current ranking, a
+page isn't removed early, and the quotas in NOTES.md.
+
+What survives crashes, disk faults and simultaneous requests is only tested.
 
 `slow/largest.py tmp/main` takes the built server to its quotas on posts, follows and pages. On four
 cores, a page took about 5 ms for a reader who follows 5,000 members, and a report on 5,000 readers
