@@ -1,5 +1,5 @@
 import server/scenarios
-import ./scenes { sign_up, with_server }
+import ./scenes { open_page, publish, sign_up, texts_on, with_server }
 
 with scenarios
 
@@ -22,5 +22,18 @@ test "a member can follow neither themselves nor a stranger" {
     expect ann.put("/following/ANN", "").status() == 400
     expect ann.put("/following/nobody", "").status() == 404
     expect ann.delete("/following/nobody").status() == 404
+  })
+}
+
+test "a member whose name has an @ can be followed, read and unfollowed" {
+  with_server(() => {
+    (ann, bo) = (sign_up("ann"), sign_up(each("bo@example.com", "bo@home")))
+    _ = publish(bo, "hello")
+    expect ann.put("/following/{bo.name}", "").status() == 204
+    expect texts_on(open_page(ann)) == ["hello"]
+    expect ann.get("/members/{bo.name}/posts").text_at("items.0.author") == bo.name
+
+    expect ann.delete("/following/{bo.name}").status() == 204
+    expect texts_on(open_page(ann)).is_empty()
   })
 }
