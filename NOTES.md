@@ -26,6 +26,8 @@
 - A page is chosen from the 500 newest posts of those whom the reader follows, less the ones that
   the reader has reacted to. Nobody can follow themselves.
 - Any member may follow any other, and read their posts.
+- A member whose name has an @ after its first character can't be made a manager, and that gets
+  404. Addresses aren't confirmed, so it may be a stranger's.
 - A second reaction to a post gets 204 and changes nothing, even from another page.
 - A page is kept for 7 days. After that, reading it, reacting on it or scrolling on from it gets 404.
   Credits and reports are kept for good.

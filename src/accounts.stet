@@ -22,9 +22,10 @@ pub fn add_first_manager() {
   members.add_admin_from_env("MANAGER_NAME", "MANAGER_PASSWORD", database, role: manager_role + 1)
 }
 
-// Fails with 404 if nobody has that name.
+// Fails with 404 if nobody has that name. A name with an @ is a name like any other here, though
+// nothing has confirmed the address. So don't use this to give anyone rights.
 pub fn id_of(everyone: members.Members, name: Str) -> MemberId {
-  error.found(everyone.by_name(name)).id
+  error.found(everyone.any_by_name(name)).id
 }
 
 pub fn name_of(everyone: members.Members, id: MemberId) -> Text {
@@ -56,7 +57,9 @@ fn dismiss(caller: Staff<Text>, request: Request, name: Str) -> Response {
 // The library refuses with 403 unless the caller outranks that member.
 fn set_role(caller: Staff<Text>, request: Request, name: Str, role: Int) -> Response {
   database.write(request, caller, (_, tx) => {
-    members.set_role(edit tx, id_of(tx.members, name), role, members.as_staff(caller), database)
+    // This doesn't find a name with an @, since a stranger may have joined under that address.
+    member = error.found(tx.members.by_name(name))
+    members.set_role(edit tx, member.id, role, members.as_staff(caller), database)
     http.empty(204)
   })
 }
