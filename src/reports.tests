@@ -1,4 +1,6 @@
-import server/scenarios { Reply, TestClient, becomes_true, day, move_clock, power_loss, start }
+import server/scenarios {
+  Reply, TestClient, becomes_true, day, move_clock, power_loss, set_disk_fault, start,
+}
 import ./scenes {
   follow, open_page, publish, react_to_text, texts_on, report_of, sign_up, Town, with_server,
 }
@@ -119,6 +121,23 @@ test "credits outlast the page that they were earned on" {
     expect react_to_text(ann, page, "new 1").status() == 404
     expect ann.post("/pages?after={page.text_at("id")}", "").status() == 404
     expect votes(report_of(town, trial)) == [1, 1, 0, 0]
+  })
+}
+
+test "a page that expired while the server was down earns no credit" {
+  with_server(() => {
+    town = Town()
+    ann = town.add_reader("ann")
+    trial = town.try_close(100)
+    for _ in 0..1_000 { _ = open_page(ann) }  // These are due to be removed first.
+    page = open_page(ann)
+
+    power_loss()
+    move_clock(8 * day)
+    set_disk_fault(:slow(5ms))  // Otherwise a simulated removal takes no time at all.
+    start([])
+    expect react_to_text(ann, page, "close 1").status() == 404
+    expect votes(report_of(town, trial)) == [1, 0, 0, 1]
   })
 }
 
