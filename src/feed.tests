@@ -91,6 +91,29 @@ test "a page is kept for a week" {
   })
 }
 
+// Each use comes at once, before the job that removes pages has noticed the time.
+test "every use of a page works for a week, and no longer" {
+  with_server(() => {
+    (ann, bo) = (sign_up("ann"), sign_up("bo"))
+    follow(ann, bo)
+    post = publish(bo, "hello")
+    id = open_page(ann).text_at("id")
+    move_clock(1h)
+    second = open_page(ann, "after={id}").text_at("id")
+    (method, path, status) = each(
+      ("GET", "/pages/{id}", 200),
+      ("PUT", "/pages/{id}/reactions/{post}", 204),
+      ("POST", "/pages?after={id}", 201),
+      ("POST", "/pages?after={second}", 201),
+    )
+
+    move_clock(7 * day - 1h - 1s)
+    expect ann.call(method, path, "").status() == status
+    move_clock(1s)
+    expect ann.call(method, path, "").status() == 404
+  })
+}
+
 test "in a trial each round has a pick from each ranking, and either may go first" {
   with_server(() => {
     town = Town()

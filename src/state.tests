@@ -233,6 +233,15 @@ test "a reaction is credited to its post's picker, and only on a blended page" {
   }
 }
 
+test "a reaction is made before its page expires" {
+  var before = State {}
+  for (age, is_allowed) in [(168h - 1ms, true), (168h, false)] {
+    before.pages.put(("ann", "1"), anns_page(Moment.epoch() - age))
+    expect allows(before, "ann", state => state.reactions.put(("ann", "p"), reaction_on("1")))
+      == is_allowed
+  }
+}
+
 test "a member has at most 250,000 reactions" {
   set_time_limit(120s)
   var before = with_anns_pages()

@@ -75,6 +75,12 @@ pub State is saved_state.Stored {
     )
     proved require kept_credits
 
+    kept_deadline = tx.keeps_rule(
+      "a reaction is made before its page expires",
+      reactions_are_in_time(before, after, tx),
+    )
+    proved require kept_deadline
+
     is_manager = tx.role >= manager_role
     kept_rankings = tx.keeps_rule(
       "a ranking is added by a manager, and never changes",
@@ -205,6 +211,14 @@ fn credits_match_pages(before: State, after: State) -> Bool {
       pick.post == post
         and reaction.credit == page.trial.map(trial => Credit { trial, side: pick.picker })
     })
+  })
+}
+
+fn reactions_are_in_time(before: State, after: State, tx: Tx) -> Bool {
+  after.reactions.all_changes(before.reactions, ((reader, _), _, new_reaction) => {
+    reaction = new_reaction else return true
+    page = inspect(before.pages.get((reader, reaction.page)) else return false)
+    tx.now < page.served_at + page_lifetime
   })
 }
 
