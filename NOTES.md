@@ -14,7 +14,8 @@
 1. I never see the same post twice on a page.
 2. On a page, the two rankings' pick counts never differ by more than one.
 3. When I widen a trial, everyone who was in it stays in it.
-4. My reaction is credited once, to the ranking that picked the post on the page I was served.
+4. My reaction is credited once, to the ranking that picked the post on the page I was served. An
+   expired page earns no credit.
 5. The report counts each reader once, by all of their credits. It names a winner just when more
    readers preferred that ranking and the p-value is under 0.05.
 6. Only a manager can change how feeds are ranked, or see a trial. Nobody else can see my pages,
@@ -38,5 +39,5 @@
   winner. An ended trial can't be widened or started again.
 - A ranking may be tried against itself, to see what chance alone looks like.
 - A post has 1 to 4,000 bytes of text, and a ranking's name 1 to 100.
-- A member may have 50,000 posts, 5,000 follows, 250,000 reactions and 10,000 unexpired pages, and
+- A member may have 50,000 posts, 5,000 follows, 250,000 reactions and 10,000 saved pages, and
   there may be 10,000 rankings. Past those, a request gets 409.

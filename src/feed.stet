@@ -165,7 +165,8 @@ fn shown_in_scroll(state: State, viewer: access.Viewer, last: PageId?) -> Set<Po
 fn show(caller: SignedIn<Text>, request: Request, id: Str) -> PageView {
   // A page that the caller knows of was served before this, so its authors are here.
   everyone = database.members()
-  database.read(request, state => view_saved(state, everyone, access.viewer_for(caller), id))
+  viewer = access.viewer_for(caller)
+  database.read(request, state => view_saved(state, everyone, viewer, id))
 }
 
 pub fn view_saved(
@@ -174,8 +175,8 @@ pub fn view_saved(
   viewer: access.Viewer,
   id: PageId,
 ) -> PageView {
-  // A reader is shown any saved page of their own, and no other.
-  claim if state.saved_page(viewer.id(), id) is some(page) {
+  // A reader is shown any unexpired page of their own, and no other.
+  claim if state.unexpired_page(viewer.id(), id, viewer.now) is some(page) {
     succeeds and result == view(state, everyone, id, page)
   } else {
     fails

@@ -20,8 +20,8 @@ fn add(caller: SignedIn<Text>, request: Request, id: Str, post: Str) -> Response
 }
 
 fn save(edit state: State, tx: Tx, id: PageId, post: PostId) {
-  // A member can react to any post on a saved page of their own, and to nothing else.
-  spec named = (old state).saved_page(tx.user_id, id)
+  // A member can react to any post on an unexpired page of their own, and to nothing else.
+  spec named = (old state).unexpired_page(tx.user_id, id, tx.now)
   claim succeeds == (named is some(served) and draft.is_taken(served.lineup.picks, post))
 
   // Their first reaction to a post is saved with the page that they named, which by the rules

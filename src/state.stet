@@ -152,3 +152,8 @@ pub spec fn State.saved_page(self, reader: MemberId, id: PageId) -> Page? {
   stored = try @pages.row((reader, id))
   stored.read(private_rows.read_as(reader))
 }
+
+pub spec fn State.unexpired_page(self, reader: MemberId, id: PageId, now: Moment) -> Page? {
+  page = try @saved_page(reader, id)
+  if now < page.served_at + 7 * 24h { page } else { none }
+}
