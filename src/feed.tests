@@ -1,4 +1,7 @@
-import server/scenarios { TestClient, becomes_true, consistently, day, kill, move_clock, start }
+import codec
+import server/scenarios {
+  TestClient, becomes_true, consistently, day, kill, main_host, move_clock, start,
+}
 import ./scenes {
   define_ranking, follow, manager, open_page, publish, report_of, set_percent, sign_up, Town,
   texts_on, with_server,
@@ -52,6 +55,44 @@ test "a page stays as it was served, and only its reader can see it" {
     path = "/pages/{page.text_at("id")}"
     expect ann.get(path).body == page.body
     for other in [bo, boss] { expect other.get(path).status() == 404 }
+  })
+}
+
+// Returns a reader whose feed has a page of 50 of this post.
+fn reader_of_fifty(text: Str) -> TestClient {
+  (ann, bo) = (sign_up("ann"), sign_up("bo"))
+  follow(ann, bo)
+  for _ in 0..50 { _ = publish(bo, text) }
+  ann
+}
+
+test "a retry gets the same page, even the largest, and after a crash" {
+  with_server(() => {
+    // JSON takes six bytes for each of these.
+    ann = reader_of_fifty("\u{1}".repeat(4_000)).with_header("idempotency-key", "k")
+    first = open_page(ann, "size=50")
+    kill()
+    start([])
+    again = open_page(ann, "size=50")
+    expect again.body == first.body and again.header("x-already-done") == "1"
+    expect not first.contains("x-already-done")
+    expect ann.post("/pages?size=2", "").text_at("error") == "key_reused"
+  })
+}
+
+fn bytes_on_disk() -> Int {
+  main_host().edit_disk(disk => disk.files.values().sum(file => file.count(it => it != 0)))
+}
+
+test "a page that can be retried doesn't save its posts again" {
+  with_server(() => {
+    ann = reader_of_fifty(codec.hex(Random.bytes(2_000)))
+    before = bytes_on_disk()
+    for key in 0..10 {
+      _ = open_page(ann.with_header("idempotency-key", "{key}"), "size=50")
+    }
+
+    expect 0 < bytes_on_disk() - before < 10 * 4_000
   })
 }
 
