@@ -55,6 +55,8 @@ fn main() {
 
   http_config = http.Config {
     max_body: 65_536,
+    // For a retry. The longest new post fits, and a page of them doesn't.
+    max_kept_response: 25_000,
     staff_role: manager_role,
     logged_params: ["id"],  // The log shows each write's :id, so it mustn't be a secret.
   }

@@ -1,4 +1,4 @@
-import server/scenarios { anonymous, kill, start }
+import server/scenarios { anonymous, as_user, kill, start }
 import ./scenes { publish, sign_up, with_server }
 
 with scenarios
@@ -15,6 +15,19 @@ test "a post is saved once for each idempotency key, and survives a crash" {
     kill()
     start([])
     expect ann.get("/members/ann/posts").int_at("items.size") == 1
+  })
+}
+
+test "the longest post can be retried" {
+  with_server(() => {
+    // JSON takes two bytes for each character of this name, and six for each of the post's.
+    login = json.object().put("name", `"`.repeat(64)).put("password", "ann password").finish()
+    ann = as_user("ann").with_login(anonymous().post("/join", login))
+    ids = List.filled_by(2, _ => {
+      publish(ann.with_header("idempotency-key", "k"), "\u{1}".repeat(4_000))
+    })
+
+    expect ids[0] == ids[1]
   })
 }
 
