@@ -47,11 +47,46 @@ type PageSize = Int where 1 <= it <= 50
 // `after` is the page that the reader is scrolling on from.
 data Wanted is http.Query { size: PageSize = 20, after: PageId? }
 
+// What the store keeps for a retry. The reply itself would be a copy of up to 50 posts.
+data Receipt is Json { id: PageId }
+
 fn serve(caller: SignedIn<Text>, request: Request, wanted: Wanted) -> Response {
-  database.write(request, caller, (state, tx) => add_page(edit state, edit tx, wanted))
+  kept = database.write(request, caller, (state, tx) => {
+    Created(Receipt { id: add_page(edit state, edit tx, wanted) }).respond()
+  })
+
+  receipt = json.decode<Receipt>(kept.bytes() else panic("a receipt has no secret"))
+  (everyone, viewer) = (database.members(), access.viewer_for(caller))
+  reply = database.read(request, state => reply_with_new(state, everyone, viewer, receipt.id))
+  if kept.is_repeat { reply.as_repeat() } else { reply }
 }
 
-fn add_page(edit state: State, edit tx: Tx, wanted: Wanted) -> Response {
+fn reply_with_new(
+  state: State,
+  everyone: members.Members,
+  viewer: access.Viewer,
+  id: PageId,
+) -> Response {
+  // The reply's JSON has the posts of the page that's saved under its id.
+  claim if succeeds {
+    state.saved_page(viewer.id(), id) is some(page)
+      and last view_saved returned sent
+      and sent.id == id
+      and sent.shows(page, state)
+      and result.bytes() is some(body)
+      and json.spells(body, sent)
+  }
+
+  // The reply has nothing but that page's view, not even a header, so privacy.stet covers it.
+  claim if succeeds {
+    state.saved_page(viewer.id(), id) is some(page)
+      and identical(result, http.json_of(201, view(state, everyone, id, page)))
+  }
+
+  Created(view_saved(state, everyone, viewer, id)).respond()
+}
+
+fn add_page(edit state: State, edit tx: Tx, wanted: Wanted) -> PageId {
   // The page is composed as it was asked for, from all that's on offer, with coins tossed for it.
   claim before compose(_, _, asked, offered, coins) {
     asked == wanted
@@ -61,21 +96,9 @@ fn add_page(edit state: State, edit tx: Tx, wanted: Wanted) -> Response {
       and tossed == coins
   }
 
-  // That page is saved under the id in the reply, and the reply's JSON has its posts.
+  // That page is saved under the id that's returned.
   claim if succeeds {
-    last compose returned page
-      and last view returned sent
-      and state.saved_page(tx.user_id, sent.id) == page
-      and sent.shows(page, state)
-      and result.bytes() is some(body)
-      and json.spells(body, sent)
-  }
-
-  // The reply has nothing but that page's view, not even a header, so privacy.stet covers it.
-  claim if succeeds {
-    last compose returned page
-      and last view returned sent
-      and identical(result, http.json_of(201, view(state, tx.members, sent.id, page)))
+    last compose returned page and state.saved_page(tx.user_id, result) == page
   }
 
   id = tx.new_id()
@@ -87,7 +110,7 @@ fn add_page(edit state: State, edit tx: Tx, wanted: Wanted) -> Response {
     if not state.participants.has(key) { state.participants.insert(key, tx.now) }
   }
 
-  Created(view(state, tx.members, id, page)).respond()
+  id
 }
 
 fn on_offer(state: State, tx: Tx, after: PageId?) -> List<Candidate> {
