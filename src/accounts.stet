@@ -3,7 +3,7 @@ import error
 import server/http { Anyone, NoLimit, Request, Response, SignedIn, Staff }
 import server/members
 import server/verbs { Verbs }
-import ./state { database, manager_role, MemberId }
+import ./state { database, first_manager_role, manager_role, MemberId }
 
 pub fn add_routes(edit router: http.Router<Text>) {
   router.write("POST /logout", log_out)
@@ -19,7 +19,7 @@ pub fn add_routes(edit router: http.Router<Text>) {
 
 // This one outranks the managers who are appointed later, and so can dismiss them.
 pub fn add_first_manager() {
-  members.add_admin_from_env("MANAGER_NAME", "MANAGER_PASSWORD", database, role: manager_role + 1)
+  members.add_admin_from_env("MANAGER_NAME", "MANAGER_PASSWORD", database, role: first_manager_role)
 }
 
 // Fails with 404 if nobody has that name. A name with an @ is a name like any other here, though

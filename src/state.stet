@@ -11,6 +11,7 @@ import ./ranking { Ranking }
 
 // A manager has this role or a higher one, and other members have 0.
 pub const manager_role = 1
+pub const first_manager_role = 2
 
 pub type MemberId = Text
 

@@ -1,6 +1,8 @@
 // These tests break each rule in `State.rules` on purpose. The routes never do, so nothing else
 // would notice if a rule were weakened or removed.
 
+import server/members
+
 // Returns whether the rules let `user_id` make this edit to `before`. "boss" is a manager.
 fn allows(before: State, user_id: Str, make_edit: fn(edit State)) -> Bool {
   role = if user_id == "boss" { manager_role } else { 0 }
@@ -78,6 +80,15 @@ test "there are at most 10,000 rankings" {
     expect is_allowed
       == allows(State {}, "boss", state => for i in 0..count { state.rankings.put("{i}", hot) })
   }
+}
+
+test "only the first manager appoints or dismisses managers" {
+  (role, new_role) = (each(0..=2), each(0..=1))
+  var tx = saved_state.fake_tx("ann", Moment.epoch(), role)
+  member = members.add_account(edit tx, "bo", members.no_password(), database)
+  members.set_role(edit tx, member.id, new_role, members.allowed_by_app(), database)
+  saved_state.run_rules(State {}, State {}, edit tx)
+  expect (tx.broken_rule is none) == (role == 2)
 }
 
 const hot_trial = Trial {

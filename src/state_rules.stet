@@ -101,6 +101,12 @@ pub State is saved_state.Stored {
     )
     proved require kept_managed
 
+    // Otherwise a manager could appoint a second account, which would outlast their dismissal.
+    tx.guard_rule(
+      "only the first manager appoints or dismisses managers",
+      tx.members.new_roles().is_empty() or tx.role >= first_manager_role,
+    )
+
     // A proof doesn't know that the job which removes pages is only given those that are due.
     tx.guard_rule(
       "a page is kept until it expires",
