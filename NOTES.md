@@ -9,6 +9,8 @@
 - **Whose posts are in a feed?** Here, only those of the members whom the reader follows.
 - **May things be taken back?** The spec has no deleting of posts, reactions or accounts, and so
   neither does the service. A member can stop following someone.
+- **Who appoints managers?** Here only the first manager does. If any manager could, one might keep
+  a second account past their dismissal, so that would need a route that lists the managers too.
 
 ## Rules that must always hold
 1. I never see the same post twice on a page.
@@ -22,6 +24,7 @@
    or post, follow or react as me.
 7. As a reader, I'm never told whether I'm in a trial, or who picked a post.
 8. Neither ranking is favored: each is as likely as the other to pick first in a round.
+9. When I dismiss a manager, they have no way back in unless I appoint them.
 
 ## Other rules that a user would notice
 - A page is chosen from the 500 newest posts of those whom the reader follows, less the ones that

@@ -58,7 +58,7 @@ reply's `next`.
 | `POST /trials/:id/end` | Ends a trial |
 | `GET /trials/:id/report` | The report |
 | `GET /trials/:id/readers` | Each reader's credits and outcome |
-| `PUT`, `DELETE /managers/:name` | Appoints or dismisses a manager. Only the first manager can dismiss |
+| `PUT`, `DELETE /managers/:name` | Appoints or dismisses a manager. Only the first manager can |
 
 ## Scores and reports
 
@@ -122,12 +122,12 @@ except for a new page.
 - Proved: given a page's id, time and posts, the reply that shows it is the same whoever picked the
   posts, whatever trials there are, and whoever was credited with reactions.
 - Only tested: that no other reply to a reader tells of a trial, a picker or someone else's page
-  (src/privacy.tests), and who may appoint and dismiss managers.
+  (src/privacy.tests).
 - Not hidden: the posts' order, and how long a reply takes. A reader who opens several pages and
   sees them shuffled can guess that they're in a trial.
 
 Checked on every change, at run time: one trial runs at a time, it's against the current ranking, a
-page isn't removed early, and the quotas in NOTES.md.
+page isn't removed early, only the first manager appoints or dismisses, and the quotas in NOTES.md.
 
 What survives crashes, disk faults and simultaneous requests is only tested.
 

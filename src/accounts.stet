@@ -17,7 +17,7 @@ pub fn add_routes(edit router: http.Router<Text>) {
   })
 }
 
-// This one outranks the managers who are appointed later, and so can dismiss them.
+// This one appoints and dismisses the other managers.
 pub fn add_first_manager() {
   members.add_admin_from_env("MANAGER_NAME", "MANAGER_PASSWORD", database, role: first_manager_role)
 }
@@ -54,9 +54,11 @@ fn dismiss(caller: Staff<Text>, request: Request, name: Str) -> Response {
   set_role(caller, request, name, 0)
 }
 
-// The library refuses with 403 unless the caller outranks that member.
+// The library also refuses with 403 unless the caller outranks that member.
 fn set_role(caller: Staff<Text>, request: Request, name: Str, role: Int) -> Response {
   database.write(request, caller, (_, tx) => {
+    if tx.role < first_manager_role { fail error.forbidden() }
+
     // This doesn't find a name with an @, since a stranger may have joined under that address.
     member = error.found(tx.members.by_name(name))
     members.set_role(edit tx, member.id, role, members.as_staff(caller), database)
