@@ -146,7 +146,18 @@ pub fn State.ranking(self, name: RankingName) -> Ranking {
   @rankings.get(name) else panic("a ranking that's in use exists")
 }
 
-pub fn State.running_trial(self) -> (TrialId, Trial)? { @trials.find(it => it.status, running_key) }
+pub fn State.running_trial(self) -> (TrialId, Trial)? {
+  // It finds a trial that hasn't ended, unless they all have.
+  claim if result is some((id, trial)) {
+    @trials.row(id) == trial and trial.ended_at is none
+  } else {
+    every id: TrialId {
+      if @trials.row(id) is some(trial) { trial.ended_at is not none }
+    }
+  }
+
+  @trials.find(it => it.status, running_key)
+}
 
 // For claims, which may look at any reader's page.
 pub spec fn State.saved_page(self, reader: MemberId, id: PageId) -> Page? {
