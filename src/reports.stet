@@ -65,6 +65,11 @@ spec fn lead(state: State, trial: TrialId, reader: MemberId) -> Int {
 fn report_on(state: State, id: TrialId) -> Report {
   claim succeeds == state.trials.has(id)
 
+  // It describes the trial that was asked about.
+  claim if succeeds {
+    state.trials.row(id) is some(saved) and result.trial == trials.view(state, id, saved)
+  }
+
   // Each reader counts once, by their saved reactions.
   spec voters = readers_in(state, id)
   claim if succeeds {

@@ -2,7 +2,8 @@ import server/scenarios {
   Reply, TestClient, becomes_true, day, move_clock, power_loss, set_disk_fault, start,
 }
 import ./scenes {
-  follow, open_page, publish, react_to_text, texts_on, report_of, sign_up, Town, with_server,
+  begin_trial, follow, open_page, publish, react_to_text, texts_on, report_of, sign_up, Town,
+  with_server,
 }
 
 with scenarios
@@ -138,6 +139,22 @@ test "a page that expired while the server was down earns no credit" {
     start([])
     expect react_to_text(ann, page, "close 1").status() == 404
     expect votes(report_of(town, trial)) == [1, 0, 0, 1]
+  })
+}
+
+test "a report names its trial's two rankings, even after the winner is adopted" {
+  with_server(() => {
+    town = Town()
+    trial = town.try_close(100)
+    _ = town.boss.post("/trials/{trial}/end", "")
+    _ = town.boss.put("/current-ranking", `{"name":"close"}`)
+    _ = begin_trial(town.boss, "newest", 5)
+
+    shown = report_of(town, trial)
+    expect shown.text_at("trial.id") == trial and shown.int_at("trial.percent") == 100
+    expect shown.text_at("trial.current.name") == "newest"
+    expect shown.json_at("trial.proposed")
+      == `{"name":"close","freshness":0,"closeness":1,"popularity":0}`
   })
 }
 
