@@ -78,9 +78,13 @@ pub fn Town.new() -> Town {
 
 pub fn Town.add_reader(self, name: Str) -> TestClient {
   reader = sign_up(name)
+  @introduce(reader)
+  reader
+}
+
+pub fn Town.introduce(self, reader: TestClient) {
   for author in [@friend, @stranger] { follow(reader, author) }
   follow(@friend, reader)
-  reader
 }
 
 // Starts a trial of "close", and returns its id.

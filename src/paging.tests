@@ -1,0 +1,67 @@
+import server/scenarios { TestClient, anonymous, as_user }
+import ./scenes {
+  begin_trial, follow, manager, open_page, react_to_text, sign_up, Town, with_server,
+}
+
+with scenarios
+
+// Reads a list two items at a time, and returns these fields of each item.
+fn read_in_parts(client: TestClient, path: Str, fields: [Str]) -> List<Text> {
+  var items = List<Text>(), from = ""
+  for _ in 0..10 {
+    part = client.get("{path}?limit=2&from={from}")
+    expect part.int_at("items.size") <= 2
+    for i in 0..part.int_at("items.size") {
+      items.push(fields.map(field => part.text_at("items.{i}.{field}")).join(" "))
+    }
+
+    if part.json_at("next") == "null" { return items }
+    from = part.text_at("next")
+  }
+
+  panic("the list doesn't end")
+}
+
+const names: List<Text> = ["bo", "cy", "di", "ed", "flo"]
+
+test "the parts of a member's follows have each of them once" {
+  with_server(() => {
+    ann = sign_up("ann")
+    for name in names { follow(ann, sign_up(name)) }
+    expect read_in_parts(ann, "/following", ["name"]).sorted() == names
+  })
+}
+
+test "the parts of the list of trials have each of them once, newest first" {
+  with_server(() => {
+    boss = manager()
+    ids = List.filled_by(5, _ => {
+      id = begin_trial(boss, "newest", 10).text_at("id")
+      _ = boss.post("/trials/{id}/end", "")
+      id
+    })
+
+    expect read_in_parts(boss, "/trials", ["id"]) == ids.reversed()
+  })
+}
+
+test "the parts of a trial's readers have each of them once, with their own outcome" {
+  with_server(() => {
+    town = Town()
+    trial = town.try_close(100)
+    var expected = List<Text>()
+    for i, name in names {
+      joined = anonymous().post("/join", "name={name}&password={name}+password", :form)
+      reader = as_user(name).with_login(joined)
+      town.introduce(reader)
+      page = open_page(reader)
+      (liked, outcome) = if i % 2 == 0 { ("close 1", "win") } else { ("new 1", "loss") }
+      _ = react_to_text(reader, page, liked)
+      _ = open_page(reader)
+      expected.push("{joined.text_at("id")} {page.text_at("served_at")} {outcome}")
+    }
+
+    listed = read_in_parts(town.boss, "/trials/{trial}/readers", ["reader", "since", "outcome"])
+    expect listed.sorted() == expected.sorted()
+  })
+}
