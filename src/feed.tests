@@ -3,7 +3,7 @@ import server/scenarios {
   TestClient, becomes_true, consistently, day, kill, main_host, move_clock, start,
 }
 import ./scenes {
-  define_ranking, follow, manager, open_page, publish, report_of, set_percent, sign_up, Town,
+  define_ranking, follow, manager, open_page, publish, react, report_of, set_percent, sign_up, Town,
   texts_on, with_server,
 }
 
@@ -109,6 +109,29 @@ test "scrolling on repeats no post, even when new ones arrive" {
 
     expect texts_on(open_page(ann, "size=2")) == ["5", "4"]
     expect bo.post("/pages?after={first.text_at("id")}", "").status() == 404
+  })
+}
+
+test "a scroll to the end has the 500 newest posts once each, less those reacted to" {
+  with_server(() => {
+    town = Town()
+    ann = town.add_reader("ann")
+    posts = List.filled_by(510, i => {
+      publish(if i % 3 == 0 { town.friend } else { town.stranger }, "hello")
+    })
+
+    expect react(ann, open_page(ann), posts[509]).status() == 204
+    _ = town.try_close(100)
+
+    var shown = List<Text>(), last = ""
+    for size in List.filled(10, 49) + [9, 0] {
+      page = open_page(ann, "size=49&after={last}")
+      expect page.int_at("posts.size") == size
+      for place in 0..size { shown.push(page.text_at("posts.{place}.id")) }
+      last = page.text_at("id")
+    }
+
+    expect shown.sorted() == posts[10..509]
   })
 }
 
