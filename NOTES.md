@@ -11,6 +11,12 @@
   neither does the service. A member can stop following someone.
 - **Who appoints managers?** Here only the first manager does. If any manager could, one might keep
   a second account past their dismissal, so that would need a route that lists the managers too.
+- **May anyone join?** Here they may, 600 an hour from each address, and each account is a reader.
+  So one person with six accounts can decide a small trial. Invitations would stop that.
+- **How much may members store?** Posts are kept in memory for good, and one member's quota is about
+  200 MB. Once a few accounts have filled the server's memory, nobody can post or join. The
+  alternatives are a smaller quota, posts on disk, or a way for managers to remove an account.
+- **Must a trial be hidden from its readers?** Here no reply tells them, but a page's order can.
 
 ## Rules that must always hold
 1. I never see the same post twice on a page.
@@ -32,6 +38,8 @@
 - Any member may follow any other, and read their posts.
 - A member whose name has an @ after its first character can't be made a manager, and that gets
   404. Addresses aren't confirmed, so it may be a stranger's.
+- A post can only be reacted to on a page, and not from its author's list of posts.
+- A retry under an `Idempotency-Key` gets the same page, with its posts' present reaction counts.
 - A second reaction to a post gets 204 and changes nothing, even from another page.
 - A page is kept for 7 days. After that, reading it, reacting on it or scrolling on from it gets 404.
   Credits and reports are kept for good.

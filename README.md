@@ -90,8 +90,11 @@ except for a new page.
   current one outside a trial. A page is only short if it has all that's on offer.
 - Proved: each round has its own random draw from two values, which decides who picks first.
 - Proved: a reply that shows a page, new or again, has just the saved page's posts, in its order.
-- Only tested: the scores, finding the posts on offer, scrolling, and that a fair request for a new
-  page isn't refused. src/model.tests compares those with a plain model, on pages of up to 50.
+  That a request for a new page, or its retry, gets the page that it saved is only tested.
+- Proved: a page that's 7 days old isn't shown, and takes no reaction.
+- Only tested: the scores, looking up a ranking's weights, finding the posts on offer, scrolling,
+  and that a fair request for a new page isn't refused. src/model.tests compares those with a plain
+  model, on pages of up to 50.
 - Only tested: that the draws are even. test/coins.stet measures 62,500 rounds on the built server,
   and fails if a side leads more than 51.2% of them, or 56% at any one place on the page.
 
@@ -105,7 +108,7 @@ except for a new page.
 **Reactions and reports**
 - Proved: a member has one reaction to a post at most, and it never changes. It's credited to the
   trial and the picker that are saved with the page that it names, which is one of that member's
-  own. They can react to any post on such a page, within their quota.
+  own. They can react to any post on such a page until it expires, within their quota.
 - Proved: a reader who was served blended posts, or has a credited reaction, is among the trial's
   readers for good. Its report counts each of them once, as a win, a loss or a tie by their saved
   reactions, and its totals are the sums of those reactions.
@@ -116,7 +119,8 @@ except for a new page.
 
 **Who may do and see what**
 - Proved: posts, follows and reactions are only saved by the member whose they are. Only a manager
-  changes rankings and trials, or can call the routes that show those and the reports.
+  changes rankings and trials, and every route in src/rankings.stet, src/trials.stet and
+  src/reports.stet is for staff. That staff means managers is only tested.
 - Proved: `GET /pages/:id` only shows the caller's own page, and its reply or refusal is the same
   whatever pages others have.
 - Proved: given a page's id, time and posts, the reply that shows it is the same whoever picked the
@@ -124,7 +128,8 @@ except for a new page.
 - Only tested: that no other reply to a reader tells of a trial, a picker or someone else's page
   (src/privacy.tests).
 - Not hidden: the posts' order, and how long a reply takes. A reader who opens several pages and
-  sees them shuffled can guess that they're in a trial.
+  sees them shuffled can guess that they're in a trial. While `newest` is current, one post that's
+  above a newer one shows it, and shows that the proposed ranking picked it.
 
 Checked on every change, at run time: one trial runs at a time, it's against the current ranking, a
 page isn't removed early, only the first manager appoints or dismisses, and the quotas in NOTES.md.
@@ -132,5 +137,6 @@ page isn't removed early, only the first manager appoints or dismisses, and the 
 What survives crashes, disk faults and simultaneous requests is only tested.
 
 `slow/largest.py tmp/main` takes the built server to its quotas on posts, follows and pages. On four
-cores, a page took about 5 ms for a reader who follows 5,000 members, and a report on 5,000 readers
-about 9 ms. Pages are composed one at a time, as part of the change that saves them.
+cores, a page took 5 to 17 ms in different runs for a reader who follows 5,000 members, and a report
+on 5,000 readers 9 to 15 ms. Pages are composed one at a time, as part of the change that saves
+them, so 200 busy readers with full feeds got about 800 a second between them.
