@@ -77,6 +77,12 @@ against losses. `leader` is the ranking that more readers preferred, and `winner
 `p_value` is under 0.05. Choose a trial's length beforehand: ending it as soon as a winner shows
 makes a false one much likelier than 5%.
 
+**Each account is a vote,** and anyone may join. So one person with six accounts can decide a small
+trial.
+
+**A report can move for up to 7 days after its trial ends,** since a reaction on one of the trial's
+pages counts until that page expires.
+
 ## What's proved, and what's only tested
 
 The proofs take the library's store and sign-in on trust. Those about what's saved cover every route
