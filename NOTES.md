@@ -20,6 +20,8 @@
 8. Neither ranking is favored: each is as likely as the other to pick first in a round.
 9. Only the first manager appoints and dismisses. When I dismiss a manager, they have no way back in
    unless I appoint them.
+10. No one member's posts, within their quota, stop me joining, posting, following or reacting on a
+    server with 256 MB.
 
 ## Other rules that a user would notice
 - Anyone may join, up to 600 an hour from each address.

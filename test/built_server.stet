@@ -11,7 +11,7 @@ pub data Page is Json { id: Text, posts: List<Post> }
 const password = "a long password"
 
 // Starts the server, and waits until it says that it's ready.
-pub fn start() -> exec.Child {
+pub fn start(memory: Str = "256M") -> exec.Child {
   program = settings.program("PROGRAM") else panic("PROGRAM isn't set")
   options = exec.Start {
     output: :pipe,
@@ -19,6 +19,7 @@ pub fn start() -> exec.Child {
     env: [
       exec.Variable { name: "MANAGER_NAME", value: "boss" },
       exec.Variable { name: "MANAGER_PASSWORD", value: password },
+      exec.Variable { name: "STET_MEMORY", value: memory },
     ],
     overrides: exec.any_environment(),
   }
