@@ -1,9 +1,7 @@
 # Notes
 
 ## Open questions about the spec
-- **How much may members store?** Posts are kept in memory for good, and one member's quota is about
-  200 MB. Once a few accounts have filled the server's memory, nobody can post or join. The
-  alternatives are a smaller quota, posts on disk, or a way for managers to remove an account.
+None.
 
 ## Rules that must always hold
 1. I never see the same post twice on a page.

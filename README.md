@@ -83,6 +83,16 @@ trial.
 **A report can move for up to 7 days after its trial ends,** since a reaction on one of the trial's
 pages counts until that page expires.
 
+## Memory
+
+Posts' texts, pages and the replies that are kept for retries are on disk, so the length of a post
+makes no difference to memory. `STET_MEMORY=256M` is enough for three members to fill their quotas
+with the longest posts, and for everyone else to carry on.
+
+The first start on data from a build that kept posts in memory moves them to disk, and needs no more
+memory than that build had. It took 2 s for a full 256 MB. That build can't open the data afterward,
+so take a backup first.
+
 ## What's proved, and what's only tested
 
 The proofs take the library's store and sign-in on trust. Those about what's saved cover every route
@@ -103,6 +113,13 @@ except for a new page.
   model, on pages of up to 50.
 - Only tested: that the draws are even. test/coins.stet measures 62,500 rounds on the built server,
   and fails if a side leads more than 51.2% of them, or 56% at any one place on the page.
+
+**Posts**
+- Proved: a new post goes into its author's timeline, which feeds and lists are made from. Nothing
+  is removed from a timeline, or added without a post of that author and time.
+- Only tested: that posts from an earlier build's data get there too, and how much memory the server
+  needs. test/memory.stet sends it more text than it has memory for. `slow/memory.py tmp/main` fills
+  three quotas in 256 MB, and given an earlier build too, upgrades from that one when it's full.
 
 **Trials**
 - Proved: a trial's share never shrinks, a reader who is in at one share is in at every wider one,

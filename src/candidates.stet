@@ -7,13 +7,13 @@ pub const window = 500
 
 // Leaves out the posts that the reader has reacted to. Picking one could earn a ranking nothing.
 pub fn for_reader(state: State, reader: MemberId, now: Moment) -> List<Candidate> {
-  newest_followed(state, reader, window).filter_map(((id, author)) => {
+  newest_followed(state, reader, window).filter_map((Entry { id, author, posted_at }) => {
     if state.reactions.has((reader, id)) { return none }
 
     to_author = state.reactions.count_by(it => it.reader_and_author, (reader, author))
     Candidate {
       post: id,
-      age: now - state.post(id).posted_at,
+      age: now - posted_at,
       reactions: state.reactions_to(id),
       reactions_to_author: Size(to_author),
       author_follows_reader: state.follows.has((author, reader)),
@@ -21,29 +21,38 @@ pub fn for_reader(state: State, reader: MemberId, now: Moment) -> List<Candidate
   })
 }
 
-type Authored = (PostId, MemberId)
+// A row of an author's timeline.
+data Entry { id: PostId, author: MemberId, posted_at: Moment }
 
-fn is_newer(a: Authored, b: Authored) -> Bool { a.0 > b.0 }
+fn is_newer(a: Entry, b: Entry) -> Bool { a.id > b.id }
 
 // Merges the followed authors' posts, newest first. It looks up one post for each author and one
 // more for each result, however much they have posted.
-fn newest_followed(state: State, reader: MemberId, limit: Size) -> List<Authored> {
-  var next_of_each = Heap<Authored>()
+fn newest_followed(state: State, reader: MemberId, limit: Size) -> List<Entry> {
+  var next_of_each = Heap<Entry>()
   for (_, author) in state.follows.all().under(reader).keys() {
     if newest_before(state, author, none) is some(post) { next_of_each.push(post, is_newer) }
   }
 
-  var found = List<Authored>()
+  var found = List<Entry>()
   while found.size < limit {
-    (id, author) = next_of_each.pop(is_newer) else break
-    if newest_before(state, author, id) is some(post) { next_of_each.push(post, is_newer) }
-    found.push((id, author))
+    newest = next_of_each.pop(is_newer) else break
+    if newest_before(state, newest.author, newest.id) is some(post) {
+      next_of_each.push(post, is_newer)
+    }
+
+    found.push(newest)
   }
 
   found
 }
 
-fn newest_before(state: State, author: MemberId, end: PostId?) -> Authored? {
-  ids = state.posts.all_with_key(it => it.author, author).before(end).reversed().limit(1).keys()
-  (try ids.first(), author)
+fn newest_before(state: State, author: MemberId, end: PostId?) -> Entry? {
+  var timeline = state.timelines.all().under(author)
+  if end is some(id) { timeline = timeline.before((author, id)) }
+  for row in timeline.reversed() {
+    return Entry { id: row.key().1, author, posted_at: row.value() }
+  }
+
+  none
 }

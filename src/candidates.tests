@@ -1,9 +1,7 @@
-import ./state { Post }
-
 type Person = ann | bo | cy | di
 
 fn add_post(edit state: State, id: Str, author: Str) {
-  state.posts.put(id, Post { author, text: "hello", posted_at: Moment.epoch() })
+  state.timelines.put((author, id), Moment.epoch())
 }
 
 test "the merge finds the newest posts of those whom the reader follows" (
@@ -11,7 +9,7 @@ test "the merge finds the newest posts of those whom the reader follows" (
   follows: List<(Person, Person)>,
   limit: u8,
 ) {
-  var state = State {}, expected = List<Authored>()
+  var state = State {}, expected = List<(PostId, MemberId)>()
   for (reader, author) in follows {
     state.follows.put((reader.name, author.name), Moment.epoch())
   }
@@ -21,7 +19,8 @@ test "the merge finds the newest posts of those whom the reader follows" (
     if follows.has((:ann, author)) { expected.push((i.zero_pad(6), author.name)) }
   }
 
-  expect newest_followed(state, "ann", limit) == expected.reversed().first_items(limit)
+  found = newest_followed(state, "ann", limit).map(it => (it.id, it.author))
+  expect found == expected.reversed().first_items(limit)
 }
 
 test "a feed reaches back 500 posts" {

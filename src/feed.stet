@@ -26,17 +26,23 @@ pub fn add_routes(edit router: http.Router<Text>) {
 // A reader isn't told who picked what, since that could sway them.
 pub data PageView is Json { id: PageId, served_at: Moment, posts: List<PostView> }
 
-// Whether it has just that page's posts, in the page's order, each with its own text.
-spec fn PageView.shows(self, page: Page, state: State) -> Bool {
-  @posts.size == page.lineup.picks.size and every place, shown in @posts {
-    shown.id == page.lineup.picks[place].post
-      and state.posts.row(shown.id) is some(post)
-      and shown.text == post.text
-  }
+// Whether it has just that page's posts, in the page's order, each with its own text. This fixes
+// all but the page's id, so claims say it in place of calling `view`, which reads the disk.
+spec fn PageView.shows(self, page: Page, state: State, everyone: members.Members) -> Bool {
+  @served_at == page.served_at
+    and @posts.size == page.lineup.picks.size
+    and every place, shown in @posts {
+      shown.id == page.lineup.picks[place].post
+        and state.posts.row(shown.id) is some(post)
+        and shown.text == post.text
+        and shown.posted_at == post.posted_at
+        and shown.author == everyone.get(post.author)?.name
+        and shown.reactions == state.saved_reactions(shown.id)
+    }
 }
 
 pub fn view(state: State, everyone: members.Members, id: PageId, page: Page) -> PageView {
-  claim result.id == id and result.shows(page, state)
+  claim result.id == id and result.shows(page, state, everyone)
 
   shown = page.lineup.picks.map(pick => posts.view(state, everyone, pick.post))
   PageView { id, served_at: page.served_at, posts: shown }
@@ -72,15 +78,14 @@ fn reply_with_new(
     state.saved_page(viewer.id(), id) is some(page)
       and last view_saved returned sent
       and sent.id == id
-      and sent.shows(page, state)
+      and sent.shows(page, state, everyone)
       and result.bytes() is some(body)
       and json.spells(body, sent)
   }
 
   // The reply has nothing but that page's view, not even a header, so privacy.stet covers it.
   claim if succeeds {
-    state.saved_page(viewer.id(), id) is some(page)
-      and identical(result, http.json_of(201, view(state, everyone, id, page)))
+    last view_saved returned sent and identical(result, http.json_of(201, sent))
   }
 
   Created(view_saved(state, everyone, viewer, id)).respond()
@@ -200,7 +205,7 @@ pub fn view_saved(
 ) -> PageView {
   // A reader is shown any unexpired page of their own, and no other.
   claim if state.unexpired_page(viewer.id(), id, viewer.now) is some(page) {
-    succeeds and result == view(state, everyone, id, page)
+    succeeds and result.id == id and result.shows(page, state, everyone)
   } else {
     fails
   }

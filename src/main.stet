@@ -64,6 +64,7 @@ fn main() {
   // Check the settings first, since opening the data may upgrade it, and that can't be undone.
   http_config.validate(host)
   with saved_state.Store = saved_state_disk.open(database) {
+    posts.complete_timelines()
     accounts.add_first_manager()
 
     // Up to four cores serve requests. They share what's provided above, and each has its own

@@ -2,10 +2,11 @@
 import json { Json }
 import server/http { Created, Reply, Request, Response, SignedIn }
 import server/members
+import server/rules
 import server/verbs { Verbs }
 import ./accounts
 import ./paging { Listing }
-import ./state { database, Post, PostId, PostText, State }
+import ./state { database, MemberId, Post, PostId, PostText, State }
 
 pub fn add_routes(edit router: http.Router<Text>) {
   router.write("POST /posts", create)
@@ -37,6 +38,7 @@ fn create(caller: SignedIn<Text>, request: Request, new: NewPost) -> Response {
   database.write(request, caller, (state, tx) => {
     id = tx.new_id()
     state.posts.insert(id, Post { author: tx.user_id, text: new.text, posted_at: tx.now })
+    state.timelines.insert((tx.user_id, id), tx.now)
     Created(view(state, tx.members, id)).respond()
   })
 }
@@ -51,7 +53,42 @@ fn list(
   everyone = database.members()
   author = accounts.id_of(everyone, name)
   database.read(request, state => {
-    posts = state.posts.all_with_key(it => it.author, author).reversed()
-    paging.listing(posts.page(wanted.from, wanted.limit, (id, _) => view(state, everyone, id)))
+    timeline = state.timelines.all().under(author).reversed()
+    page = timeline.page(wanted.from, wanted.limit, ((_, id), _) => view(state, everyone, id))
+    paging.listing(page)
   })
+}
+
+// Data from before there were timelines has posts that aren't in one. This adds them, a batch to
+// each change. If it's cut short, the next start does it again.
+pub fn complete_timelines() {
+  var last: PostId? = none
+  loop {
+    last = database.change(rules.no_caller(), (state, tx) => {
+      if state.timelines.size() == state.posts.size() { return none }
+
+      tx.allow_when_full()  // These posts took more memory than this before they moved to disk.
+      batch = state.posts.all().after(last).limit(500).keys()
+      add_to_timelines(edit state, batch)
+      copy batch.last()
+    })
+
+    if last is none { return }
+  }
+}
+
+fn add_to_timelines(edit state: State, ids: [PostId]) {
+  spec was = state
+  for id in ids {
+    invariant identical(state, State { ..was, timelines: state.timelines })
+    invariant every key: (MemberId, PostId) {
+      state.timelines.row(key) == was.timelines.row(key)
+        or (was.posts.row(key.1) is some(post)
+          and post.author == key.0
+          and state.timelines.row(key) == post.posted_at)
+    }
+
+    post = state.post(id)
+    state.timelines.put((post.author, id), post.posted_at)
+  }
 }

@@ -1,4 +1,4 @@
-import server/scenarios { anonymous, as_user, kill, start }
+import server/scenarios { anonymous, as_user, kill, set_disk_fault, start }
 import ./scenes { publish, sign_up, with_server }
 
 with scenarios
@@ -54,5 +54,16 @@ test "a member's posts are listed newest first, in parts" {
     expect last.int_at("items.size") == 1 and last.text_at("items.0.text") == "one"
     expect last.json_at("next") == "null"
     expect bo.get("/members/nobody/posts").status() == 404
+  })
+}
+
+test "posts can still be read after a restart on a full disk" {
+  with_server(() => {
+    ann = sign_up("ann")
+    _ = publish(ann, "hello")
+    set_disk_fault(:full)
+    kill()
+    start([])
+    expect ann.get("/members/ann/posts").text_at("items.0.text") == "hello"
   })
 }

@@ -81,6 +81,10 @@ pub fn credits_are_hidden(
 
   reaction = state.reactions.get(key) else return true
   before = feed.view(state, everyone, id, page)
+  spec was = state
   state.reactions.put(key, Reaction { ..reaction, credit })
-  before == feed.view(state, everyone, id, page)
+  prove every post: PostId { state.saved_reactions(post) == was.saved_reactions(post) }
+  after = feed.view(state, everyone, id, page)
+  prove every place, shown in before.posts { shown == after.posts[place] }
+  before == after
 }

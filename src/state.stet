@@ -22,11 +22,6 @@ pub type TrialId = Text
 
 pub type PostText = Text where 1 <= it.size <= 4_000
 pub data Post { author: MemberId, text: PostText, posted_at: Moment }
-pub data PostIndexes { author: store.Index<MemberId> }
-
-pub PostIndexes is store.Indexes<PostId, Post> {
-  fn add_keys(edit self, _id: PostId, post: Post) { @author.add(post.author) }
-}
 
 pub type RankingName = Text where 1 <= it.size <= 100
 
@@ -90,7 +85,12 @@ pub ReactionIndexes is store.Indexes<(MemberId, PostId), Reaction> {
 }
 
 pub type State {
-  pub posts: store.Table<PostId, Post, store.InMemory, PostIndexes> = store.Table(),
+  // On disk, so that their texts take no memory.
+  pub posts: store.Table<PostId, Post, store.OnDisk> = store.Table(),
+
+  // When each post was made, by its author and id. It's all that choosing a page needs of posts.
+  // An index of `posts` would be on disk too, and make that several times slower.
+  pub timelines: store.Table<(MemberId, PostId), Moment> = store.Table(),
 
   // Since when a reader has followed an author, by reader and author.
   pub follows: store.Table<(MemberId, MemberId), Moment> = store.Table(),
@@ -117,7 +117,14 @@ pub const database = saved_state.Database<State>.new()
 
 pub fn State.post(self, id: PostId) -> Post { @posts.get(id) else panic("a post is never removed") }
 
+// What `reactions_to` finds through an index, counted from the rows themselves.
+pub spec fn State.saved_reactions(self, post: PostId) -> Int {
+  min(@reactions.contents().filter((key, _) => key.1 == post).size(), 1 << 50)
+}
+
 pub fn State.reactions_to(self, post: PostId) -> Size {
+  claim result == @saved_reactions(post)
+
   Size(@reactions.count_by(it => it.post, post))
 }
 

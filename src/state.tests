@@ -16,22 +16,42 @@ fn post_by(author: Str, text: PostText = "hello") -> Post {
   Post { author, text, posted_at: Moment.epoch() }
 }
 
+fn State.put_post(edit self, id: PostId, post: Post) {
+  @posts.put(id, post)
+  @timelines.put((post.author, id), post.posted_at)
+}
+
 test "a post is added by its author, and never changes" {
   var before = State {}
-  before.posts.put("p", post_by("ann"))
-  expect allows(before, "ann", state => state.posts.put("q", post_by("ann")))
-  expect not allows(before, "bo", state => state.posts.put("q", post_by("ann")))
-  expect not allows(before, "ann", state => state.posts.put("p", post_by("ann", "edited")))
+  before.put_post("p", post_by("ann"))
+  expect allows(before, "ann", state => state.put_post("q", post_by("ann")))
+  expect not allows(before, "bo", state => state.put_post("q", post_by("ann")))
+  expect not allows(before, "ann", state => state.put_post("p", post_by("ann", "edited")))
   expect not allows(before, "ann", state => state.posts.remove("p"))
+}
+
+test "a post is in its author's timeline with its time, and nothing else is" {
+  (ann, epoch) = (post_by("ann"), Moment.epoch())
+  expect not allows(State {}, "ann", state => state.posts.put("p", ann))
+
+  var before = State {}
+  before.posts.put("p", ann)
+  expect allows(before, "", state => state.timelines.put(("ann", "p"), epoch))
+  expect not allows(before, "", state => state.timelines.put(("bo", "p"), epoch))
+  expect not allows(before, "", state => state.timelines.put(("ann", "q"), epoch))
+  expect not allows(before, "", state => state.timelines.put(("ann", "p"), epoch + 1s))
+
+  before.timelines.put(("ann", "p"), epoch)
+  expect not allows(before, "ann", state => state.timelines.remove(("ann", "p")))
 }
 
 test "a member has at most 50,000 posts" {
   var before = State {}
-  for i in 1..50_000 { before.posts.put("{i}", post_by("ann")) }
-  expect allows(before, "ann", state => state.posts.put("last", post_by("ann")))
-  before.posts.put("last", post_by("ann"))
-  expect not allows(before, "ann", state => state.posts.put("extra", post_by("ann")))
-  expect allows(before, "bo", state => state.posts.put("extra", post_by("bo")))
+  for i in 1..50_000 { before.put_post("{i}", post_by("ann")) }
+  expect allows(before, "ann", state => state.put_post("last", post_by("ann")))
+  before.put_post("last", post_by("ann"))
+  expect not allows(before, "ann", state => state.put_post("extra", post_by("ann")))
+  expect allows(before, "bo", state => state.put_post("extra", post_by("bo")))
 }
 
 test "only a member chooses whom they follow" {

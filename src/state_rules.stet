@@ -10,6 +10,7 @@ pub State is saved_state.Stored {
     // A new table won't compile until it's listed here.
     State {
       posts,
+      timelines: _,
       follows,
       rankings: _,
       current_ranking: _,
@@ -26,6 +27,12 @@ pub State is saved_state.Stored {
       }),
     )
     proved require kept_posts
+
+    kept_timelines = tx.keeps_rule(
+      "a post is in its author's timeline with its time, and nothing else is",
+      timelines_match_posts(before, after),
+    )
+    proved require kept_timelines
 
     kept_follows = tx.keeps_rule(
       "only a member chooses whom they follow",
@@ -163,6 +170,18 @@ spec fn State.keeps_its_readers(self) -> Bool {
   }
 }
 
+fn timelines_match_posts(before: State, after: State) -> Bool {
+  has_new_posts = after.posts.all_changes(before.posts, (id, _, new_post) => {
+    post = new_post else return true
+    after.timelines.has((post.author, id))
+  })
+
+  has_new_posts and after.timelines.all_changes(before.timelines, ((author, id), _, new_time) => {
+    post = after.posts.get(id) else return false
+    post.author == author and new_time == post.posted_at
+  })
+}
+
 fn trials_only_widen(before: State, after: State) -> Bool {
   after.trials.all_changes(before.trials, (_, old_trial, new_trial) => {
     was = old_trial else return true
@@ -244,7 +263,7 @@ fn rankings_stay(before: State, after: State, is_manager: Bool) -> Bool {
 fn guard_quotas(after: State, edit tx: Tx) {
   tx.guard_rule(
     "a member has at most 50,000 posts",
-    after.posts.count_by(it => it.author, tx.user_id) <= 50_000,
+    after.timelines.count_under(tx.user_id) <= 50_000,
     message: "You have too many posts.",
   )
 

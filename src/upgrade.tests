@@ -1,0 +1,85 @@
+// Starts the server on data from before posts were on disk. slow/memory.py does that with a real
+// old build.
+import json
+import server/http
+import server/members
+import server/rules
+import server/saved_state { Tx }
+import server/saved_state_disk
+import server/scenarios { start }
+import server/store
+import ./main
+import ./scenes { follow, log_in, open_page, publish, sign_up, texts_on }
+import ./state { Post, PostId }
+
+with scenarios
+
+type OldState { posts: store.Table<PostId, Post> = store.Table() }
+OldState is store.Tables
+
+OldState is saved_state.Stored {
+  keeps_members = true
+  fn rules(_before: OldState, _after: OldState, edit _tx: Tx) {}
+}
+
+const old_database = saved_state.Database<OldState>.new()
+
+// More than one of `posts.complete_timelines`'s batches.
+const old_posts = 600
+
+// Saves Bo and his posts, and then listens.
+fn old_main() {
+  with saved_state.Store = saved_state_disk.open(old_database) {
+    password = members.hash_password("bo password", old_database)
+    old_database.change(rules.no_caller(), (state, tx) => {
+      bo = members.add_account(edit tx, "bo", password, old_database)
+      for i in 0..old_posts {
+        state.posts.insert(tx.new_id(), Post { author: bo.id, text: "{i}", posted_at: tx.now })
+      }
+    })
+
+    http.serve(
+      "127.0.0.1",
+      8090,
+      http.Config {},
+      request => members.identify_caller(request, old_database.members()),
+      http.coded_errors,
+      router => router.health("/healthz", () => true),
+      store: old_database.upkeep(),
+    )
+  }
+}
+
+fn either_build() -> u8 {
+  if Env.get("BUILD") == "new" { return main.main() }
+  old_main() catch e { panic("the old build failed: {e}") }
+  0
+}
+
+test "old posts are all listed and served, whatever fails during the upgrade" {
+  set_time_limit(120s)
+  scenarios.run(either_build, () => {
+    // Crashes also get runs of their own, so that one falls between two batches.
+    if each(false, true) {
+      simulate(only: [:crash], () => start(["BUILD=new"]))
+    } else {
+      simulate(() => start(["BUILD=new"]))
+    }
+
+    (ann, bo) = (sign_up("ann"), log_in("bo"))
+    _ = publish(bo, "new")
+    expected = ["new"] + List.filled_by(old_posts, i => "{i}").reversed()
+
+    var listed = List<Text>(), from = ""
+    loop {
+      part = ann.get("/members/bo/posts?limit=200&from={from}")
+      for item in json.parse(part.body).at("items").items() { listed.push(item.at("text").text()) }
+      if part.json_at("next") == "null" { break }
+      from = part.text_at("next")
+    }
+
+    expect listed == expected
+    follow(ann, bo)
+    expect texts_on(open_page(ann, "size=50")) == expected[..50]
+  })
+}
