@@ -1,26 +1,9 @@
-import server/scenarios { TestClient, anonymous, as_user }
+import server/scenarios { anonymous, as_user }
 import ./scenes {
-  begin_trial, follow, manager, open_page, react_to_text, sign_up, Town, with_server,
+  begin_trial, follow, manager, open_page, react_to_text, read_in_parts, sign_up, Town, with_server,
 }
 
 with scenarios
-
-// Reads a list two items at a time, and returns these fields of each item.
-fn read_in_parts(client: TestClient, path: Str, fields: [Str]) -> List<Text> {
-  var items = List<Text>(), from = ""
-  for _ in 0..10 {
-    part = client.get("{path}?limit=2&from={from}")
-    expect part.int_at("items.size") <= 2
-    for i in 0..part.int_at("items.size") {
-      items.push(fields.map(field => part.text_at("items.{i}.{field}")).join(" "))
-    }
-
-    if part.json_at("next") == "null" { return items }
-    from = part.text_at("next")
-  }
-
-  panic("the list doesn't end")
-}
 
 const names: List<Text> = ["bo", "cy", "di", "ed", "flo"]
 

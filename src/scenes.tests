@@ -93,3 +93,25 @@ pub fn Town.try_close(self, percent: Int) -> Text {
 }
 
 pub fn report_of(town: Town, trial: Str) -> Reply { town.boss.get("/trials/{trial}/report") }
+
+// Reads a list `limit` items at a time, and returns these fields of each item.
+pub fn read_in_parts(client: TestClient, path: Str, fields: [Str], limit: Int = 2) -> List<Text> {
+  var items = List<Text>(), from = ""
+  for _ in 0..10 {
+    part = client.get("{path}?limit={limit}&from={from}")
+    size = part.int_at("items.size")
+    for i in 0..size {
+      items.push(fields.map(field => part.text_at("items.{i}.{field}")).join(" "))
+    }
+
+    if part.json_at("next") == "null" {
+      expect size <= limit and (size > 0 or from == "")
+      return items
+    }
+
+    expect size == limit
+    from = part.text_at("next")
+  }
+
+  panic("the list doesn't end")
+}

@@ -1,6 +1,5 @@
 // Starts the server on data from before posts were on disk. slow/memory.py does that with a real
 // old build.
-import json
 import server/http
 import server/members
 import server/rules
@@ -9,7 +8,7 @@ import server/saved_state_disk
 import server/scenarios { start }
 import server/store
 import ./main
-import ./scenes { follow, log_in, open_page, publish, sign_up, texts_on }
+import ./scenes { follow, log_in, open_page, publish, read_in_parts, sign_up, texts_on }
 import ./state { Post, PostId }
 
 with scenarios
@@ -70,15 +69,7 @@ test "old posts are all listed and served, whatever fails during the upgrade" {
     _ = publish(bo, "new")
     expected = ["new"] + List.filled_by(old_posts, i => "{i}").reversed()
 
-    var listed = List<Text>(), from = ""
-    loop {
-      part = ann.get("/members/bo/posts?limit=200&from={from}")
-      for item in json.parse(part.body).at("items").items() { listed.push(item.at("text").text()) }
-      if part.json_at("next") == "null" { break }
-      from = part.text_at("next")
-    }
-
-    expect listed == expected
+    expect read_in_parts(ann, "/members/bo/posts", ["text"], 200) == expected
     follow(ann, bo)
     expect texts_on(open_page(ann, "size=50")) == expected[..50]
   })
