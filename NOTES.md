@@ -20,6 +20,7 @@ None.
    unless I appoint them.
 10. No one member's posts, within their quota, stop me joining, posting, following or reacting on a
     server with 256 MB.
+11. As first manager, I can see everyone who has a manager's rights.
 
 ## Other rules that a user would notice
 - Anyone may join, up to 600 an hour from each address.

@@ -86,3 +86,53 @@ test "members who aren't managers take no room in the list" {
     expect part.json_at("next") == "null"
   })
 }
+
+type Person = ann | bo | cy | di
+
+// `add_first` restarts the server with that name in MANAGER_NAME.
+type Step = join(Person) | appoint(Person) | dismiss(Person) | add_first(Person)
+
+// This asks the server who has which rights, and doesn't predict it from the steps.
+test "the list has just those who have a manager's rights, however they got them" (
+  steps: List<Step>,
+) {
+  with_server(() => {
+    boss = manager()
+    var people: List<scenarios.TestClient> = [copy boss]
+    for step in steps.first_items(12) {
+      match step {
+        :join(who) | :add_first(who) if people.any(it => it.name == who.name) => {}
+        :join(who) => people.push(sign_up(who.name))
+        :add_first(who) => {
+          start(["MANAGER_NAME={who.name}", "MANAGER_PASSWORD={who.name} password"])
+          people.push(scenes.log_in(who.name))
+        }
+        :appoint(who) => _ = boss.put("/managers/{who.name}", "")
+        :dismiss(who) => _ = boss.delete("/managers/{who.name}")
+      }
+    }
+
+    expected = people.filter_map(person => {
+      if person.get("/trials").status() != 200 { return none }
+
+      // Only someone who may dismiss learns that there's no such member.
+      is_first = person.delete("/managers/nobody").status() == 404
+      expect person.get("/managers").status() == if is_first { 200 } else { 403 }
+      "{person.name} {is_first}"
+    })
+
+    expect read_in_parts(boss, "/managers", ["name", "first"]) == expected
+  })
+}
+
+test "a long list of managers leaves nobody out" {
+  with_server(() => {
+    (boss, names) = (manager(), List.filled_by(450, i => "member{i}"))
+    for name in names {
+      _ = join_as(name)
+      expect boss.put("/managers/{name}", "").status() == 204
+    }
+
+    expect read_in_parts(boss, "/managers", ["name"], 150) == ["boss"] + names
+  })
+}
