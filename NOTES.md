@@ -28,6 +28,8 @@ None.
 - A page is chosen from the 500 newest posts of those whom the reader follows, less the ones that
   the reader has reacted to. It has nobody else's posts, and nobody can follow themselves.
 - Any member may follow any other, and read their posts.
+- Starting the server with a new name in `MANAGER_NAME` adds another first manager. Each is listed
+  with `first` true, and neither can dismiss the other.
 - A member whose name has an @ after its first character can't be made a manager, and that gets
   404. Addresses aren't confirmed, so it may be a stranger's.
 - A post can only be reacted to on a page, and not from its author's list of posts.

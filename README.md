@@ -58,6 +58,7 @@ reply's `next`.
 | `POST /trials/:id/end` | Ends a trial |
 | `GET /trials/:id/report` | The report |
 | `GET /trials/:id/readers` | Each reader's credits and outcome |
+| `GET /managers` | Lists the managers as `{id, name, first}`, in the order that they joined. Only the first manager can |
 | `PUT`, `DELETE /managers/:name` | Appoints or dismisses a manager. Only the first manager can |
 
 ## Scores and reports
@@ -150,6 +151,8 @@ except for a new page.
   posts, whatever trials there are, and whoever was credited with reactions.
 - Only tested: that no other reply to a reader tells of a trial, a picker or someone else's page
   (src/privacy.tests).
+- Only tested: that `GET /managers` has just those who have a manager's rights, and is only for the
+  first manager.
 - Not hidden: the posts' order, and how long a reply takes. A reader who opens several pages and
   sees them shuffled can guess that they're in a trial. While `newest` is current, one post that's
   above a newer one shows it, and shows that the proposed ranking picked it.

@@ -1,12 +1,16 @@
-// Signing up, logging in and out, and appointing managers.
+// Signing up, logging in and out, and appointing and listing managers.
 import error
+import json { Json }
 import server/http { Anyone, NoLimit, Request, Response, SignedIn, Staff }
-import server/members
-import server/verbs { Verbs }
+import server/members { Member }
+import server/store
+import server/verbs { HasRole, Verbs }
+import ./paging { Listing }
 import ./state { database, first_manager_role, manager_role, MemberId }
 
 pub fn add_routes(edit router: http.Router<Text>) {
   router.write("POST /logout", log_out)
+  router.read("GET /managers", list_managers)
   router.write("PUT /managers/:name", appoint)
   router.write("DELETE /managers/:name", dismiss)
 
@@ -44,6 +48,35 @@ fn log_in(_: Anyone<NoLimit>, request: Request) -> Response {
 
 fn log_out(caller: SignedIn<Text>, request: Request) -> Response {
   members.log_out(request, caller, database)
+}
+
+data ManagerView is Json { id: MemberId, name: Text, first: Bool }
+
+fn list_managers(
+  _: HasRole<Text, first_manager_role>,
+  request: Request,
+  wanted: paging.Wanted,
+) -> Listing<ManagerView> {
+  everyone = database.members()
+
+  // Inside a read, so that other requests are served while this goes through every member.
+  database.read(request, _ => {
+    paging.listing(managers_among(everyone).all().page(wanted.from, wanted.limit, (_, it) => it))
+  })
+}
+
+// Members have no index by role, so this looks at them all, a few at a time. It returns a table to
+// be sent in parts as the saved ones are.
+fn managers_among(everyone: members.Members) -> store.Table<MemberId, ManagerView> {
+  var managers = store.Table<MemberId, ManagerView>(), after = ""
+  loop {
+    part = everyone.list(after, 200)
+    for Member { id, name, role, .. } in part.items.filter(it => it.role >= manager_role) {
+      managers.insert(id, ManagerView { id, name, first: role >= first_manager_role })
+    }
+
+    after = part.next else return managers
+  }
 }
 
 fn appoint(caller: Staff<Text>, request: Request, name: Str) -> Response {
