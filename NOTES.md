@@ -21,6 +21,8 @@ None.
 10. No one member's posts, within their quota, stop me joining, posting, following or reacting on a
     server with 256 MB.
 11. As first manager, I can see everyone who has a manager's rights.
+12. When I ask for a page, or retry, I get the page that my request saved, with each post's exact
+    text.
 
 ## Other rules that a user would notice
 - Anyone may join, up to 600 an hour from each address.

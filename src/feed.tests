@@ -1,4 +1,5 @@
 import codec
+import tasks
 import server/scenarios {
   TestClient, becomes_true, consistently, day, kill, main_host, move_clock, start,
 }
@@ -77,6 +78,27 @@ test "a retry gets the same page, even the largest, and after a crash" {
     expect again.body == first.body and again.header("x-already-done") == "1"
     expect not first.contains("x-already-done")
     expect ann.post("/pages?size=2", "").text_at("error") == "key_reused"
+  })
+}
+
+test "a retry gets its own page and not a later one, and so do two requests at once" {
+  with_server(() => {
+    (ann, bo) = (sign_up("ann"), sign_up("bo"))
+    follow(ann, bo)
+    _ = publish(bo, "one")
+    first = open_page(ann.with_header("idempotency-key", "a"))
+    expect texts_on(first) == ["one"]
+    _ = publish(bo, "two")
+    expect texts_on(open_page(ann.with_header("idempotency-key", "b"))) == ["two", "one"]
+    again = open_page(ann.with_header("idempotency-key", "a"))
+    expect again.text_at("id") == first.text_at("id") and texts_on(again) == ["one"]
+
+    pages = simulate(only: [], () => tasks.map([1, 2], size => open_page(ann, "size={size}")))
+    expect pages[0].text_at("id") != pages[1].text_at("id")
+    expect pages.map(texts_on) == [["two"], ["two", "one"]]
+    for page in pages {
+      expect ann.get("/pages/{page.text_at("id")}").body == page.body
+    }
   })
 }
 
