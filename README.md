@@ -98,16 +98,20 @@ so take a backup first.
 
 The proofs take the library's store and sign-in on trust. Those about what's saved cover every route
 and job. Those about a reply stop at the function that its handler calls, so reading the request,
-passing it to that function and sending the result are only tested. So is writing a reply as JSON,
-except for a new page.
+passing it to that function and sending the result are only tested. So is writing a reply as JSON.
+The exception is `POST /pages`, whose handler and JSON are proved too.
 
 **Pages**
 - Proved: no saved page has a post twice, and its two pick counts differ by one at most.
 - Proved: each pick is the best-scoring post left on offer, by its picker's own ranking, or by the
   current one outside a trial. A page is only short if it has all that's on offer.
 - Proved: each round has its own random draw from two values, which decides who picks first.
-- Proved: a reply that shows a page, new or again, has just the saved page's posts, in its order.
-  That a request for a new page, or its retry, gets the page that it saved is only tested.
+- Proved: a reply that shows a page, new or again, has just the saved page's posts, in its order,
+  each with its saved text.
+- Proved: a request for a new page gets the page that it saved. Its change gives the store a receipt
+  for that page, and the reply is for the page on the receipt that the store gives back.
+- Only tested: that the store gives back that same receipt, or for a retry the first request's,
+  since a proof can't see through it. So is that a post is saved with the text that was sent.
 - Proved: a page that's 7 days old isn't shown, and takes no reaction.
 - Only tested: the scores, looking up a ranking's weights, finding the posts on offer, scrolling,
   and that a fair request for a new page isn't refused. src/model.tests compares those with a plain

@@ -56,8 +56,32 @@ data Wanted is http.Query { size: PageSize = 20, after: PageId? }
 // What the store keeps for a retry. The reply itself would be a copy of up to 50 posts.
 data Receipt is Json { id: PageId }
 
+spec fn is_receipt_for(response: Response, id: PageId) -> Bool {
+  response.bytes() is some(body) and json.means(json.unmarked(body), Receipt { id })
+}
+
 fn serve(caller: SignedIn<Text>, request: Request, wanted: Wanted) -> Response {
+  // The reply is made for the caller, and for the page on the receipt that the store returns.
+  // That's the one from the change below, or for a retry, from the first request's. A proof can't
+  // see through `write`, so it takes that on trust.
+  claim before reply_with_new(_, _, viewer, id) {
+    viewer.id() == caller.id
+      and any saved_state.Database<State>.write returned kept { is_receipt_for(kept, id) }
+  }
+
+  // That reply is the one that's sent.
+  claim if succeeds {
+    any reply_with_new returned reply {
+      identical(result, reply) or identical(result, reply.as_repeat())
+    }
+  }
+
   kept = database.write(request, caller, (state, tx) => {
+    // The receipt is for the page that this change saved, as it was asked for.
+    claim if succeeds {
+      last add_page(_, _, asked) returned id and asked == wanted and is_receipt_for(result, id)
+    }
+
     Created(Receipt { id: add_page(edit state, edit tx, wanted) }).respond()
   })
 

@@ -7,6 +7,7 @@ import ./scenes {
   define_ranking, follow, manager, open_page, publish, react, report_of, set_percent, sign_up, Town,
   texts_on, with_server,
 }
+import ./state { PostText }
 
 with scenarios
 
@@ -98,6 +99,41 @@ test "a retry gets its own page and not a later one, and so do two requests at o
     expect pages.map(texts_on) == [["two"], ["two", "one"]]
     for page in pages {
       expect ann.get("/pages/{page.text_at("id")}").body == page.body
+    }
+  })
+}
+
+type Reader = ann | cy
+type RetryKey = a | b | c
+type Step = post(PostText) | ask(Reader, RetryKey) | crash
+
+// This covers what the claims on `serve` take on trust.
+test "each request gets the page that was saved for its reader and key" (steps: List<Step>) {
+  with_server(() => {
+    (bo, readers) = (sign_up("bo"), Reader.all.map(it => sign_up(it.name)))
+    for reader in readers { follow(reader, bo) }
+
+    var newest_first = List<Text>(), firsts = Map<(Reader, RetryKey), Text>()
+    for step in steps.first_items(20) {
+      match step {
+        :post(text) => {
+          _ = publish(bo, text)
+          newest_first.insert(0, text)
+        }
+        :ask(reader, key) => {
+          page = open_page(readers[Int(reader)].with_header("idempotency-key", key.name))
+          if firsts.get((reader, key)) is some(first) {
+            expect page.body == first
+          } else {
+            expect texts_on(page) == newest_first and not firsts.values().has(page.body)
+            firsts[(reader, key)] = page.body
+          }
+        }
+        :crash => {
+          kill()
+          start([])
+        }
+      }
     }
   })
 }
