@@ -85,6 +85,5 @@ pub fn credits_are_hidden(
   state.reactions.put(key, Reaction { ..reaction, credit })
   prove every post: PostId { state.saved_reactions(post) == was.saved_reactions(post) }
   after = feed.view(state, everyone, id, page)
-  prove every place, shown in before.posts { shown == after.posts[place] }
   before == after
 }
