@@ -90,9 +90,25 @@ Posts' texts, pages and the replies that are kept for retries are on disk, so th
 makes no difference to memory. `STET_MEMORY=256M` is enough for three members to fill their quotas
 with the longest posts, and for everyone else to carry on.
 
+Enough accounts can still fill any server, since each of these takes a little memory for good. The
+figures are for one kind at a time, measured by `slow/capacity.py` beside a few thousand members.
+
+| What takes memory | About how many fill 256 MB |
+|-|-|
+| Members, each with one session | 300,000 |
+| Posts, of any length, for each one's author, id and time | 3,200,000, which is 64 members' quotas |
+| Follows | 3,400,000, which is 680 quotas |
+| Reactions, in a trial | 500,000, which is just two quotas |
+
+Rankings, trials, further sessions and a row for each reader in each trial are in memory too.
+
+Once it's full, posting, following and reacting get 507, so a running trial loses those reactions,
+and joining gets 503. Pages, reports, unfollowing and ending a trial still work. Logging in did too,
+but it needs memory for a hash, as joining does. Restart with a higher `STET_MEMORY` to make room.
+
 The first start on data from a build that kept posts in memory moves them to disk, and needs no more
-memory than that build had. It took 2 s for a full 256 MB. That build can't open the data afterward,
-so take a backup first.
+memory than that build had. For a full 256 MB it took 2 s with the longest posts, and 10 s with the
+shortest. That build can't open the data afterward, so take a backup first.
 
 ## What's proved, and what's only tested
 
