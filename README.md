@@ -115,7 +115,7 @@ shortest. That build can't open the data afterward, so take a backup first.
 The proofs take the library's store and sign-in on trust. Those about what's saved cover every route
 and job. Those about a reply stop at the function that its handler calls, so reading the request,
 passing it to that function and sending the result are only tested. So is writing a reply as JSON.
-The exception is `POST /pages`, whose handler and JSON are proved too.
+For `POST /pages`, the proofs also cover its handler and its JSON.
 
 **Pages**
 - Proved: no saved page has a post twice, and its two pick counts differ by one at most.
@@ -182,7 +182,19 @@ page isn't removed early, only the first manager appoints or dismisses, and the 
 
 What survives crashes, disk faults and simultaneous requests is only tested.
 
-`slow/largest.py tmp/main` takes the built server to its quotas on posts, follows and pages. On four
-cores, a page took 5 to 17 ms in different runs for a reader who follows 5,000 members, and a report
-on 5,000 readers 9 to 15 ms. Pages are composed one at a time, as part of the change that saves
-them, so 200 busy readers with full feeds got about 800 a second between them.
+## Speed
+
+`slow/largest.py tmp/main` takes the built server to its quotas on posts, follows and pages. These
+are medians on four cores, from that script and slow/memory.py, with the data in the system's file
+cache. A page reads up to 50 posts from disk, so one that isn't cached waits for that too.
+
+| Request | Time |
+|-|-|
+| A page of 50 of the longest posts, with 150,000 of those saved | 2 ms, or 4 ms with four clients at once |
+| A page of 50, for a reader who follows 5,000 members | 10 to 11 ms |
+| A page of that reader's longest scroll | 11 to 16 ms |
+| A report on 5,000 readers | 10 to 12 ms |
+
+Pages are composed one at a time, as part of the change that saves them. In a run by hand, 200 busy
+readers with full feeds got about 1,200 pages of the longest posts a second between them.
+`GET /managers` looks at every member, and took 70 ms for 320,000.
