@@ -103,8 +103,9 @@ figures are for one kind at a time, measured by `slow/capacity.py` beside a few 
 Rankings, trials, further sessions and a row for each reader in each trial are in memory too.
 
 Once it's full, posting, following and reacting get 507, so a running trial loses those reactions,
-and joining gets 503. Pages, reports, unfollowing and ending a trial still work. Logging in did too,
-but it needs memory for a hash, as joining does. Restart with a higher `STET_MEMORY` to make room.
+and joining gets 503. Pages, reports, unfollowing and ending a trial still work. So did logging in, on
+a server full of posts, follows or reactions, but it needs memory for a hash, as joining does.
+Restart with a higher `STET_MEMORY` to make room.
 
 The first start on data from a build that kept posts in memory moves them to disk, and needs no more
 memory than that build had. For a full 256 MB it took 2 s with the longest posts, and 10 s with the
