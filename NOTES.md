@@ -1,7 +1,10 @@
 # Notes
 
 ## Open questions about the spec
-None.
+- Should a plan adopt if memory was full during its run? Reactions get 507 then, so the verdict
+  rests on those that were saved. For now it adopts as usual.
+- Should dismissing a manager stop the plan that they started? For now it still widens, ends and
+  gets its verdict, and it adopts if they're appointed again before the verdict's time.
 
 ## Rules that must always hold
 1. I never see the same post twice on a page.
@@ -11,10 +14,10 @@ None.
    if its trial has since ended. An expired page earns no credit.
 5. The report counts each reader once, by all of their credits. It names a winner just when more
    readers preferred that ranking and the p-value is under 0.05.
-6. Only a manager can change how feeds are ranked, or see a trial. Nobody else can see my pages,
-   or post, follow or react as me.
-7. As a reader, no reply tells me whether I'm in a trial, or who picked a post. That I may guess
-   from a page's order is accepted.
+6. Only a manager, or a trial's plan, can change a trial or how feeds are ranked. Only a manager can
+   see a trial. Nobody else can see my pages, or post, follow or react as me.
+7. As a reader, no reply tells me of a plan, whether I'm in a trial, or who picked a post. That I
+   may guess from a page's order is accepted.
 8. Neither ranking is favored: each is as likely as the other to pick first in a round.
 9. Only the first manager appoints and dismisses. When I dismiss a manager, they have no way back in
    unless I appoint them.
@@ -23,6 +26,13 @@ None.
 11. As first manager, I can see everyone who has a manager's rights.
 12. When I ask for a page, or retry, I get the page that my request saved, with each post's exact
     text.
+13. A planned trial gets one verdict. Once I've seen it, it never changes, whatever reactions,
+    retries or crashes follow. Its plan never changes either.
+14. A plan only adopts a ranking that won its full run, and does so once. Whoever started the trial
+    has to be a manager at the verdict's time.
+15. A plan never narrows a trial, or blends a page after its end.
+16. A verdict counts just the reactions made before its time. Lateness never changes a plan's times
+    or what is counted, and a plan finishes even when memory is full.
 
 ## Other rules that a user would notice
 - Anyone may join, up to 600 an hour from each address.
@@ -43,8 +53,10 @@ None.
 - Each trial draws its own sample of readers. They're in its report once it has served them a post.
 - A reader who reacted to nothing is a tie, and the report says how many of its ties are those.
 - A ranking never changes, its name is never reused, and one of its weights has to be above 0.
-- The current ranking can't be changed while a trial runs, and ending a trial doesn't adopt its
-  winner. An ended trial can't be widened or started again.
+- The current ranking can't be changed while a trial runs or awaits its verdict, and ending a trial
+  by hand doesn't adopt its winner. An ended trial can't be widened or started again.
+- A `plan` of null is no plan. A plan with an unknown field, or a null one, gets 400.
+- A stopped trial takes none of its later steps.
 - A ranking may be tried against itself, to see what chance alone looks like.
 - A post has 1 to 4,000 bytes of text, and a ranking's name 1 to 100.
 - A member may have 50,000 posts, 5,000 follows, 250,000 reactions and 10,000 saved pages, and
