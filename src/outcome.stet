@@ -75,3 +75,51 @@ pub fn Tally.winner(self) -> Side? {
 
   if @p_value() < significance { @leader() } else { none }
 }
+
+// The share of the readers who weren't tied that preferred the proposed ranking, with its exact
+// (Clopper-Pearson) 95% interval.
+pub data Preference { share: F64, low: F64, high: F64 }
+
+pub fn Tally.preference(self) -> Preference? {
+  claim (result is none) == (@wins + @losses == 0)
+
+  if @wins + @losses == 0 { return none }
+  Preference {
+    share: F64(@wins) / F64(@wins + @losses),
+    low: lowest_bias(@wins, @losses),
+    high: 1.0 - lowest_bias(@losses, @wins),
+  }
+}
+
+// Returns the chance of heads at which a coin gets at least this many of them 2.5% of the time.
+fn lowest_bias(heads: Size, tails: Size) -> F64 {
+  var low = 0.0, high = F64(heads) / F64(heads + tails)
+  for _ in 0..30 {
+    bias = (low + high) / 2.0
+    if is_surprising(heads, tails, bias) { low = bias } else { high = bias }
+  }
+
+  low
+}
+
+// Whether a coin with that chance of heads gets at least this many of them under 2.5% of the time.
+fn is_surprising(heads: Size, tails: Size, bias: F64) -> Bool {
+  if heads == 0 { return false }
+  as_many = 1.0 + odds_of_more(heads, tails, bias)
+  fewer = odds_of_more(tails, heads, 1.0 - bias)
+  as_many / (as_many + fewer) < 0.025
+}
+
+// How many times as likely the coin is to get more heads than this as to get just this many. That
+// takes no factorials, which would outgrow a float. It stops once the terms no longer matter, or
+// the total is far past what `is_surprising` needs.
+fn odds_of_more(heads: Size, tails: Size, bias: F64) -> F64 {
+  var term = 1.0, total = 0.0
+  for k in 0..tails {
+    term *= F64(tails - k) / F64(heads + k + 1) * bias / (1.0 - bias)
+    total += term
+    if term < total * 1e-16 or total > 1e16 { break }
+  }
+
+  total
+}

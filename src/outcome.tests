@@ -77,3 +77,68 @@ test "equal rankings make a winner under 5% of the time, and no closer split cou
     expect false_winner < 0.05 <= false_winner + 2.0 * least_likely_undecided
   }
 }
+
+fn preference_of(wins: Size, losses: Size) -> Preference {
+  split(wins, losses).preference() else panic("somebody voted")
+}
+
+// The expected values were worked out from logs of factorials, in Python.
+test "a preference has the exact interval, for few readers or many" {
+  cases = [
+    (1, 0, 0.02500000, 1.00000000),
+    (1, 1, 0.01257912, 0.98742088),
+    (8, 1, 0.51750349, 0.99719086),
+    (5, 0, 0.47817625, 1.00000000),
+    (0, 6, 0.00000000, 0.45925813),
+    (60, 40, 0.49720915, 0.69670523),
+    (900, 100, 0.87971206, 0.91789467),
+    (3, 20_000, 0.00003093, 0.00043823),
+    (10_200, 10_000, 0.49803066, 0.51186891),
+    (500_000, 500_000, 0.49901952, 0.50098048),
+    (1_000_000, 0, 0.99999631, 1.00000000),
+    (7_000_000, 3_000_000, 0.69971587, 0.70028402),
+  ]
+
+  for (wins, losses, low, high) in cases {
+    found = preference_of(wins, losses)
+    expect found.share == F64(wins) / F64(wins + losses)
+    expect (found.low - low).abs() < 1e-7 and (found.high - high).abs() < 1e-7
+  }
+}
+
+test "a preference is inside its interval, and ignores ties" (wins: u16, losses: u16, ties: Size) {
+  found = Tally { wins, losses, ties }.preference()
+  expect found == split(wins, losses).preference()
+  expect (found is none) == (wins == 0 and losses == 0)
+  if found is some(Preference { share, low, high }) {
+    expect 0.0 <= low <= share <= high <= 1.0
+    expect (low == 0.0) == (wins == 0) and (high == 1.0) == (losses == 0)
+  }
+}
+
+// The chance of each number of wins, by Pascal's triangle.
+fn chances_of_wins(readers: Size, share: F64) -> List<F64> {
+  var chances: List<F64> = [1.0]
+  for _ in 0..readers {
+    chances = List.filled_by(chances.size + 1, wins => {
+      (chances.get(wins - 1) else 0.0) * share + (chances.get(wins) else 0.0) * (1.0 - share)
+    })
+  }
+
+  chances
+}
+
+test "at either end of the interval, a split as far off as this one has a chance of 2.5%" {
+  for readers in 1..=40 {
+    for wins in 0..=readers {
+      Preference { low, high, .. } = preference_of(wins, readers - wins)
+      if wins > 0 {
+        expect (chances_of_wins(readers, low)[wins..].sum() - 0.025).abs() < 1e-6
+      }
+
+      if wins < readers {
+        expect (chances_of_wins(readers, high)[..wins + 1].sum() - 0.025).abs() < 1e-6
+      }
+    }
+  }
+}

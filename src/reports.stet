@@ -4,7 +4,7 @@ import json { Json }
 import server/http { Request, Staff }
 import server/verbs { Verbs }
 import ./draft { Side }
-import ./outcome { Credits, Outcome }
+import ./outcome { Credits, Outcome, Preference }
 import ./paging { Listing }
 import ./state { database, MemberId, State, TrialId }
 import ./trials { TrialView }
@@ -34,6 +34,7 @@ data Report {
   ties: Size,
   ties_without_reactions: Size,
   p_value: F64,
+  preference: Preference?,
   leader: Side?,
   winner: Side?,
 }
@@ -90,10 +91,11 @@ fn report_on(state: State, id: TrialId) -> Report {
     })
   }
 
-  // The verdict follows from the numbers beside it.
+  // The statistics and the winner follow from the numbers beside them.
   claim if succeeds {
     votes = outcome.Tally { wins: result.wins, losses: result.losses, ties: result.ties }
     identical(result.p_value, votes.p_value())
+      and identical(result.preference, votes.preference())
       and (result.leader == :proposed) == (result.wins > result.losses)
       and (result.leader == :current) == (result.losses > result.wins)
       and result.winner == if result.p_value < 0.05 { result.leader } else { none }
@@ -114,6 +116,7 @@ fn report_on(state: State, id: TrialId) -> Report {
     ties: tally.ties,
     ties_without_reactions: readers.count(it => it.current == 0 and it.proposed == 0),
     p_value: tally.p_value(),
+    preference: tally.preference(),
     leader: tally.leader(),
     winner: tally.winner(),
   }

@@ -2,8 +2,8 @@ import server/scenarios {
   Reply, TestClient, becomes_true, day, move_clock, power_loss, set_disk_fault, start,
 }
 import ./scenes {
-  begin_trial, follow, open_page, publish, react_to_text, texts_on, report_of, sign_up, Town,
-  with_server,
+  begin_trial, follow, open_page, preference_at, publish, react_to_text, texts_on, report_of,
+  sign_up, Town, with_server,
 }
 
 with scenarios
@@ -24,6 +24,7 @@ test "a report gives wins, losses and ties by reader, with a sign test" {
     trial = town.try_close(100)
     empty = report_of(town, trial)
     expect votes(empty) == [0, 0, 0, 0] and empty.json_at("leader") == "null"
+    expect empty.json_at("preference") == "null"
 
     for i in 0..8 { read_and_like(town.add_reader("fan{i}"), ["close 1"]) }
     read_and_like(town.add_reader("critic"), ["new 1", "new 2", "close 2"])
@@ -36,6 +37,7 @@ test "a report gives wins, losses and ties by reader, with a sign test" {
     expect votes(full) == [11, 8, 1, 2] and full.int_at("ties_without_reactions") == 1
     expect full.json_at("reactions") == `{"current":3,"proposed":10}`
     expect full.json_at("p_value") == "0.0390625" and full.text_at("winner") == "proposed"
+    expect preference_at(full, "preference") == "0.8889 0.5175 0.9972"
 
     listed = town.boss.get("/trials/{trial}/readers")
     outcomes = List.filled_by(listed.int_at("items.size"), i => listed.text_at("items.{i}.outcome"))

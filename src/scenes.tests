@@ -115,3 +115,9 @@ pub fn read_in_parts(client: TestClient, path: Str, fields: [Str], limit: Int = 
 
   panic("the list doesn't end")
 }
+
+// The share, low and high of the preference at that path, to four places.
+pub fn preference_at(reply: Reply, path: Str) -> Text {
+  numbers = ["share", "low", "high"].filter_map(name => reply.json_at("{path}.{name}").to_float())
+  numbers.map(it => it.to_fixed(4)).join(" ")
+}
