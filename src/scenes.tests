@@ -60,6 +60,11 @@ pub fn begin_trial(by: TestClient, proposed: Str, percent: Int) -> Reply {
   by.post("/trials", json.object().put("proposed", proposed).put("percent", percent).finish())
 }
 
+// `plan` is JSON.
+pub fn begin_planned(by: TestClient, proposed: Str, percent: Int, plan: Str) -> Reply {
+  by.post("/trials", "\{\"proposed\":\"{proposed}\",\"percent\":{percent},\"plan\":{plan}}")
+}
+
 pub fn set_percent(by: TestClient, trial: Str, percent: Int) -> Reply {
   by.put("/trials/{trial}/percent", json.object().put("percent", percent).finish())
 }

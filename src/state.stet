@@ -7,6 +7,7 @@ import server/saved_state { Tx }
 import server/store
 import ./draft { Lineup, Side }
 import ./enrollment { Percent }
+import ./plan { Plan }
 import ./ranking { Ranking }
 
 // A manager has this role or a higher one, and other members have 0.
@@ -35,6 +36,7 @@ pub data Trial {
   percent: Percent,
   started_at: Moment,
   ended_at: Moment?,
+  plan: Plan? = none,
 }
 
 // A trial that's running has this key, which no two may share.

@@ -5,6 +5,7 @@ import server/http { Created, Reply, Request, Response, Staff }
 import server/verbs { Verbs }
 import ./enrollment { Percent }
 import ./paging { Listing }
+import ./plan { Plan }
 import ./rankings { RankingView }
 import ./state { database, RankingName, State, Trial, TrialId }
 
@@ -25,6 +26,7 @@ pub data TrialView {
   percent: Percent,
   started_at: Moment,
   ended_at: Moment?,
+  plan: Plan?,
 }
 
 pub TrialView is Json { writes_null = true }
@@ -37,6 +39,7 @@ pub fn view(state: State, id: TrialId, trial: Trial) -> TrialView {
     percent: trial.percent,
     started_at: trial.started_at,
     ended_at: trial.ended_at,
+    plan: trial.plan,
   }
 }
 
@@ -47,9 +50,13 @@ fn list(_: Staff<Text>, request: Request, wanted: paging.Wanted) -> Listing<Tria
   })
 }
 
-data NewTrial is Json { proposed: RankingName, percent: Percent }
+data NewTrial is Json { proposed: RankingName, percent: Percent, plan: Plan? }
 
 fn begin(caller: Staff<Text>, request: Request, new: NewTrial) -> Response {
+  if new.plan is some(plan) and not plan.can_start_at(new.percent) {
+    fail error.bad_request("a plan's steps have to be wider than the trial's start")
+  }
+
   database.write(request, caller, (state, tx) => {
     rankings.check_exists(state, new.proposed)
     rankings.check_no_trial_runs(state)
@@ -60,6 +67,7 @@ fn begin(caller: Staff<Text>, request: Request, new: NewTrial) -> Response {
       percent: new.percent,
       started_at: tx.now,
       ended_at: none,
+      plan: new.plan,
     }
 
     state.trials.insert(id, trial)

@@ -1,6 +1,9 @@
+import json
 import tasks
 import server/scenarios { wait }
-import ./scenes { begin_trial, define_ranking, manager, set_percent, sign_up, with_server }
+import ./scenes {
+  begin_planned, begin_trial, define_ranking, manager, set_percent, sign_up, with_server,
+}
 
 with scenarios
 
@@ -64,5 +67,89 @@ test "when managers act at once, one trial starts and it ends up at the widest s
     })
 
     expect boss.get("/trials").int_at("items.0.percent") == 60
+  })
+}
+
+// A plan of 20 seconds, with a step for each time and percent.
+fn with_steps(steps: [(Int, Int)]) -> Text {
+  objects =
+    steps.map(((at, percent)) => json.object().put("at", at).put("percent", percent).finish())
+  "\{\"seconds\":20,\"steps\":[{objects.join(",")}]}"
+}
+
+fn rising_steps(count: Size) -> Text { with_steps(List.filled_by(count, i => (1 + i, 11 + i))) }
+
+test "a bad plan gets 400, and starts nothing" {
+  plans: List<Text> = [
+    `{}`,
+    `[]`,
+    `{"seconds":0}`,
+    `{"seconds":1.5}`,
+    `{"seconds":"10"}`,
+    `{"seconds":7776001}`,
+    `{"seconds":10,"grace":-1}`,
+    `{"seconds":10,"grace":604801}`,
+    `{"seconds":10,"grace":null}`,
+    `{"seconds":10,"steps":null}`,
+    `{"seconds":10,"min_votes":-1}`,
+    `{"seconds":10,"min_votes":1000001}`,
+    `{"seconds":10,"adopt":1}`,
+    `{"seconds":10,"minvotes":5}`,
+    with_steps([(0, 50)]),
+    with_steps([(20, 50)]),
+    with_steps([(5, 10)]),
+    with_steps([(5, 101)]),
+    with_steps([(5, 20), (5, 30)]),
+    with_steps([(6, 20), (5, 30)]),
+    with_steps([(5, 30), (6, 30)]),
+    with_steps([(5, 30), (6, 40), (7, 35)]),
+    rising_steps(11),
+  ]
+
+  with_server(() => {
+    boss = manager()
+    for plan in plans {
+      expect begin_planned(boss, "newest", 10, plan).status() == 400
+    }
+
+    expect boss.get("/trials").int_at("items.size") == 0
+  })
+}
+
+test "a plan may go up to each of its limits" {
+  plans: List<Text> = [
+    `{"seconds":1,"grace":0,"min_votes":0}`,
+    `{"seconds":7776000,"grace":604800,"min_votes":1000000}`,
+    with_steps([(1, 11), (19, 100)]),
+    rising_steps(10),
+  ]
+
+  with_server(() => {
+    boss = manager()
+    for plan in plans {
+      begun = begin_planned(boss, "newest", 10, plan)
+      expect begun.status() == 201
+      _ = boss.post("/trials/{begun.text_at("id")}/end", "")
+    }
+  })
+}
+
+test "wherever a trial is shown, it has its plan with the defaults filled in" {
+  full = `{"seconds":9,"steps":[{"at":5,"percent":40}],"grace":2,"min_votes":3,"adopt":true}`
+  (sent, shown) = each(
+    (`{"seconds":9}`, `{"seconds":9,"steps":[],"grace":0,"min_votes":0,"adopt":false}`),
+    (full, full),
+    ("null", "null"),
+  )
+
+  with_server(() => {
+    boss = manager()
+    begun = begin_planned(boss, "newest", 10, sent)
+    id = begun.text_at("id")
+    expect begun.json_at("plan") == shown
+    expect set_percent(boss, id, 50).json_at("plan") == shown
+    expect boss.get("/trials").json_at("items.0.plan") == shown
+    expect boss.get("/trials/{id}/report").json_at("trial.plan") == shown
+    expect boss.post("/trials/{id}/end", "").json_at("plan") == shown
   })
 }
