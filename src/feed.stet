@@ -13,6 +13,7 @@ import ./draft { Side }
 import ./enrollment
 import ./posts { PostView }
 import ./ranking { Candidate }
+import ./schedule
 import ./state { database, MemberId, Page, PageId, PostId, State, Trial, TrialId }
 
 pub fn add_routes(edit router: http.Router<Text>) {
@@ -82,6 +83,7 @@ fn serve(caller: SignedIn<Text>, request: Request, wanted: Wanted) -> Response {
       last add_page(_, _, asked) returned id and asked == wanted and is_receipt_for(result, id)
     }
 
+    schedule.catch_up(edit state, edit tx)
     Created(Receipt { id: add_page(edit state, edit tx, wanted) }).respond()
   })
 

@@ -21,6 +21,7 @@ import ./privacy
 import ./rankings
 import ./reactions
 import ./reports
+import ./schedule
 import ./state { database, manager_role }
 import ./trials
 
@@ -37,6 +38,7 @@ fn add_routes(edit router: http.Router<Text>) {
   follows.add_routes(edit router)
   rankings.add_routes(edit router)
   trials.add_routes(edit router)
+  schedule.add_job(edit router)
   feed.add_routes(edit router)
   reactions.add_routes(edit router)
   reports.add_routes(edit router)

@@ -39,13 +39,26 @@ pub data Trial {
   plan: Plan? = none,
 }
 
+// The time that many seconds after its start.
+pub fn Trial.time_at(self, seconds: Int) -> Moment { @started_at + 1s * seconds }
+
+// When its plan next has something to do. A step that has been taken or overtaken doesn't count.
+pub fn Trial.next_due(self) -> Moment? {
+  plan = try @plan
+  if @ended_at is not none { return none }
+  @time_at(plan.steps.first_where(step => step.percent > @percent)?.at else plan.seconds)
+}
+
+pub fn Trial.is_behind(self, now: Moment) -> Bool { @next_due() is some(due) and due <= now }
+
 // A trial that's running has this key, which no two may share.
 const running_key = "running"
-pub data TrialIndexes { status: store.Index<Text> }
+pub data TrialIndexes { status: store.Index<Text>, due: store.Due }
 
 pub TrialIndexes is store.Indexes<TrialId, Trial> {
   fn add_keys(edit self, _id: TrialId, trial: Trial) {
     if trial.ended_at is none { @status.add_unique(running_key) }
+    @due.add(trial.next_due())
   }
 }
 

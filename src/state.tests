@@ -2,6 +2,7 @@
 // would notice if a rule were weakened or removed.
 
 import server/members
+import ./plan { Step }
 
 // Returns whether the rules let `user_id` make this edit to `before`. "boss" is a manager.
 fn allows(before: State, user_id: Str, make_edit: fn(edit State)) -> Bool {
@@ -129,7 +130,7 @@ fn may_become(user_id: Str, was: Trial, trial: Trial) -> Bool {
   allows(with_trial(was), user_id, state => state.trials.put("t", trial))
 }
 
-test "only a manager starts or changes a trial" {
+test "only a manager starts a trial, or changes one that has no plan" {
   expect allows(with_hot_ranking(), "boss", state => state.trials.put("t", hot_trial))
   expect not allows(with_hot_ranking(), "ann", state => state.trials.put("t", hot_trial))
   expect not may_become("ann", hot_trial, Trial { ..hot_trial, percent: 21 })
@@ -280,4 +281,40 @@ test "a member has at most 250,000 reactions" {
   expect allows(before, "ann", state => state.reactions.put(("ann", "p"), reaction_on("1")))
   before.reactions.put(("ann", "p"), reaction_on("1"))
   expect not allows(before, "ann", state => state.reactions.put(("ann", "q"), reaction_on("1")))
+}
+
+// It widens to 50 percent at 10 s, and ends at 60 s.
+fn planned(age: Duration) -> Trial {
+  plan = Plan { seconds: 60, steps: [Step { at: 10, percent: 50 }] }
+  Trial { ..hot_trial, started_at: Moment.epoch() - age, plan }
+}
+
+test "a plan only widens its trial to a step that's due" {
+  for (age, percent, is_allowed) in [(10s, 50, true), (10s - 1ms, 50, false), (10s, 51, false)] {
+    expect may_become("", planned(age), Trial { ..planned(age), percent }) == is_allowed
+  }
+}
+
+test "a plan only ends its trial once that's due, and with the planned time" {
+  for (age, length, is_allowed) in [(60s, 60s, true), (60s - 1ms, 60s, false), (61s, 61s, false)] {
+    trial = planned(age)
+    expect may_become("", trial, Trial { ..trial, ended_at: trial.started_at + length })
+      == is_allowed
+  }
+}
+
+test "a plan never changes" {
+  expect not may_become("boss", planned(0s), Trial { ..planned(0s), plan: Plan { seconds: 5 } })
+  expect not may_become("boss", planned(0s), hot_trial)
+  expect not may_become("boss", hot_trial, planned(0s))
+}
+
+test "a page isn't served until a plan has taken the steps and the end that are due" {
+  cases = [(10s - 1ms, 42, true), (10s, 42, false), (60s - 1ms, 50, true), (60s, 50, false)]
+  for (age, percent, is_allowed) in cases {
+    var before = with_trial(Trial { ..planned(age), percent })
+    before.participants.put(("t", "ann"), Moment.epoch())
+    expect allows(before, "ann", state => state.pages.put(("ann", "1"), anns_page(trial: "t")))
+      == is_allowed
+  }
 }

@@ -103,10 +103,16 @@ pub State is saved_state.Stored {
     proved require kept_current
 
     kept_managed = tx.keeps_rule(
-      "only a manager starts or changes a trial",
-      after.trials.all_changes(before.trials, (_, _, _) => is_manager),
+      "only a manager starts a trial, and only a manager or its plan changes it",
+      is_manager or trials_follow_plans(before, after, tx),
     )
     proved require kept_managed
+
+    kept_schedule = tx.keeps_rule(
+      "a page isn't served until a plan has taken the steps and the end that are due",
+      pages_follow_plan(before, after, tx),
+    )
+    proved require kept_schedule
 
     // Otherwise a manager could appoint a second account, which would outlast their dismissal.
     tx.guard_rule(
@@ -192,6 +198,18 @@ fn trials_only_widen(before: State, after: State) -> Bool {
   })
 }
 
+fn trials_follow_plans(before: State, after: State, tx: Tx) -> Bool {
+  after.trials.all_changes(before.trials, (_, old_trial, new_trial) => {
+    was = old_trial else return false
+    trial = new_trial else return false
+    plan = was.plan else return false
+    is_step = plan.steps.any(it => it.percent == trial.percent and was.time_at(it.at) <= tx.now)
+    end = was.time_at(plan.seconds)
+    (trial.percent == was.percent or is_step)
+      and (trial.ended_at == was.ended_at or (trial.ended_at == end and end <= tx.now))
+  })
+}
+
 fn participants_stay(before: State, after: State, tx: Tx) -> Bool {
   after.participants.all_changes(before.participants, ((_, reader), old_row, _) => {
     old_row is none and reader == tx.user_id
@@ -216,9 +234,19 @@ fn pages_stay(before: State, after: State, tx: Tx) -> Bool {
 fn pages_follow_enrollment(before: State, after: State) -> Bool {
   after.pages.all_changes(before.pages, ((reader, _), _, new_page) => {
     page = inspect(new_page else return true)
-    (id, trial) = before.running_trial() else return page.trial is none
+    (id, trial) = after.running_trial() else return page.trial is none
     is_enrolled = enrollment.includes(id, trial.percent, reader)
     if is_enrolled { page.trial == id } else { page.trial is none }
+  })
+}
+
+fn pages_follow_plan(before: State, after: State, tx: Tx) -> Bool {
+  after.pages.all_changes(before.pages, (_, _, new_page) => {
+    if new_page is none { return true }
+    (_, trial) = after.running_trial() else return true
+    plan = trial.plan else return true
+    tx.now < trial.time_at(plan.seconds)
+      and plan.steps.all(step => tx.now < trial.time_at(step.at) or trial.percent >= step.percent)
   })
 }
 

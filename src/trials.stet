@@ -7,6 +7,7 @@ import ./enrollment { Percent }
 import ./paging { Listing }
 import ./plan { Plan }
 import ./rankings { RankingView }
+import ./schedule
 import ./state { database, RankingName, State, Trial, TrialId }
 
 pub fn add_routes(edit router: http.Router<Text>) {
@@ -78,7 +79,8 @@ fn begin(caller: Staff<Text>, request: Request, new: NewTrial) -> Response {
 data Share is Json { percent: Percent }
 
 fn widen(caller: Staff<Text>, request: Request, id: Str, share: Share) -> Response {
-  database.write(request, caller, (state, _) => {
+  database.write(request, caller, (state, tx) => {
+    schedule.catch_up(edit state, edit tx)
     var trial = error.found(state.trials.get(id))
     if trial.ended_at is not none { fail error.conflict("the trial has ended", code: "ended") }
     if share.percent < trial.percent {
@@ -94,6 +96,7 @@ fn widen(caller: Staff<Text>, request: Request, id: Str, share: Share) -> Respon
 // Ending a trial again changes nothing.
 fn end(caller: Staff<Text>, request: Request, id: Str) -> Response {
   database.write(request, caller, (state, tx) => {
+    schedule.catch_up(edit state, edit tx)
     var trial = error.found(state.trials.get(id))
     if trial.ended_at is none {
       trial.ended_at = tx.now
