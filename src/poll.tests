@@ -22,6 +22,8 @@ pub fn Poll.new(size: Size = 9) -> Poll {
   Poll { boss, readers }
 }
 
+pub fn Poll.current(self) -> Text { @boss.get("/rankings").text_at("current") }
+
 // Each reader opens a page, and reacts to that post.
 pub fn vote(readers: [TestClient], text: Str) {
   for reader in readers {
@@ -53,5 +55,13 @@ pub fn Run.time_of(self, reply: Reply, path: Str) -> Duration {
 
 // Waits until that long after the trial's start.
 pub fn Run.wait_until(self, after: Duration) {
-  wait(time_in(@begun, "started_at") + after - Clock.now())
+  wait(time_in(@begun, "started_at") + after - Clock.now() + 1ms)  // `wait` rounds down.
+}
+
+// The verdict in a report, as "result: readers = wins + losses + ties", and then ", adopted" if so.
+pub fn summary(report: Reply) -> Text {
+  counts = ["wins", "losses", "ties"].map(name => report.json_at("trial.verdict.{name}"))
+  readers = report.int_at("trial.verdict.readers")
+  adopted = if report.json_at("trial.verdict.adopted") == "false" { "" } else { ", adopted" }
+  "{report.text_at("trial.verdict.result")}: {readers} = {counts.join(" + ")}{adopted}"
 }

@@ -65,6 +65,7 @@ pub fn trials_are_hidden(
   state.current_ranking = other.current_ranking
   state.trials = copy other.trials
   state.participants = copy other.participants
+  state.votes = copy other.votes
   before == feed.view(state, everyone, id, page)
 }
 

@@ -4,6 +4,7 @@ import json { Json }
 import server/http { Created, Reply, Request, Response, Staff }
 import server/verbs { Verbs }
 import ./ranking { Ranking, Weight }
+import ./schedule
 import ./state { built_in_name, database, RankingName, State }
 
 pub fn add_routes(edit router: http.Router<Text>) {
@@ -62,8 +63,8 @@ pub fn check_exists(state: State, name: RankingName) {
   }
 }
 
-pub fn check_no_trial_runs(state: State) {
-  if state.running_trial() is not none {
+pub fn check_no_trial_is_open(state: State) {
+  if state.open_trial() is not none {
     fail error.conflict("end the running trial first", code: "trial_running")
   }
 }
@@ -71,9 +72,10 @@ pub fn check_no_trial_runs(state: State) {
 data Choice is Json { name: RankingName }
 
 fn make_current(caller: Staff<Text>, request: Request, choice: Choice) -> Response {
-  database.write(request, caller, (state, _) => {
+  database.write(request, caller, (state, tx) => {
+    schedule.catch_up(edit state, edit tx)
     check_exists(state, choice.name)
-    check_no_trial_runs(state)
+    check_no_trial_is_open(state)
     state.current_ranking = choice.name
     http.json_of(200, view(state, choice.name))
   })

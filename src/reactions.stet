@@ -6,7 +6,8 @@ import server/saved_state { Tx }
 import server/verbs { Verbs }
 import ./access
 import ./draft
-import ./state { Credit, database, PageId, PostId, Reaction, State }
+import ./schedule
+import ./state { Credit, database, MemberId, PageId, PostId, Reaction, State }
 
 pub fn add_routes(edit router: http.Router<Text>) {
   router.write("PUT /pages/:id/reactions/:post", add)
@@ -14,6 +15,7 @@ pub fn add_routes(edit router: http.Router<Text>) {
 
 fn add(caller: SignedIn<Text>, request: Request, id: Str, post: Str) -> Response {
   database.write(request, caller, (state, tx) => {
+    schedule.catch_up(edit state, edit tx)
     save(edit state, tx, id, post)
     http.empty(204)
   })
@@ -39,5 +41,24 @@ fn save(edit state: State, tx: Tx, id: PageId, post: PostId) {
   key = (tx.user_id, post)
   if not state.reactions.has(key) {
     state.reactions.insert(key, Reaction { author: state.post(post).author, page: id, credit })
+    if credit is some(earned) { count_vote(edit state, tx.user_id, earned) }
   }
+}
+
+// Brings a planned trial's votes up to date with a credit that has just been saved.
+fn count_vote(edit state: State, reader: MemberId, credit: Credit) {
+  Credit { trial, side } = credit
+  if state.trials.get(trial)?.plan is none { return }
+
+  lead = state.credited(trial, reader, :proposed) - state.credited(trial, reader, :current)
+  var votes = state.votes_in(trial)
+  match (side, lead) {
+    (:proposed, 1) => votes.wins += 1
+    (:proposed, 0) => votes.losses -= 1
+    (:current, 0) => votes.wins -= 1
+    (:current, -1) => votes.losses += 1
+    else => return
+  }
+
+  state.votes.put(trial, votes)
 }

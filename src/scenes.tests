@@ -123,6 +123,7 @@ pub fn read_in_parts(client: TestClient, path: Str, fields: [Str], limit: Int = 
 
 // The share, low and high of the preference at that path, to four places.
 pub fn preference_at(reply: Reply, path: Str) -> Text {
+  if reply.json_at(path) == "null" { return "null" }
   numbers = ["share", "low", "high"].filter_map(name => reply.json_at("{path}.{name}").to_float())
   numbers.map(it => it.to_fixed(4)).join(" ")
 }

@@ -2,8 +2,10 @@
 import server/http
 import server/jobs
 import server/saved_state { Tx }
+import ./outcome { Tally }
 import ./plan { Plan }
 import ./state { database, State, Trial, TrialId }
+import ./verdict { Verdict }
 
 pub fn add_job(edit router: http.Router<Text>) {
   router.background(() => {
@@ -16,15 +18,24 @@ fn take_turn(edit state: State, edit tx: Tx, _due: TrialId) { catch_up(edit stat
 // Does all that a plan should have done by now. The job can run late, so any change that a plan
 // bears on, or that bears on a plan, begins with this too.
 pub fn catch_up(edit state: State, edit tx: Tx) {
-  (id, trial) = state.running_trial() else return
-  plan = trial.plan else return
-  if not trial.is_behind(tx.now) { return }
+  (id, was) = state.open_trial() else return
+  plan = was.plan else return
+  if not was.is_behind(tx.now) { return }
 
   tx.allow_when_full()
-  state.trials.put(id, run_until(trial, plan, tx.now))
+  var trial = run_until(was, plan, tx.now)
+  decided_at = trial.time_at(plan.seconds + plan.grace)
+  if decided_at <= tx.now {
+    tally = tally_of(state, id)
+    result = verdict.result_of(tally, plan.min_votes)
+    trial.verdict = Verdict { decided_at, result, adopted: false, tally }
+  }
+
+  state.trials.put(id, trial)
 }
 
 fn run_until(take trial: Trial, plan: Plan, now: Moment) -> Trial {
+  if trial.ended_at is not none { return trial }
   for step in plan.steps {
     if trial.time_at(step.at) <= now { trial.percent = max(trial.percent, step.percent) }
   }
@@ -32,4 +43,15 @@ fn run_until(take trial: Trial, plan: Plan, now: Moment) -> Trial {
   end = trial.time_at(plan.seconds)
   if end <= now { trial.ended_at = end }
   trial
+}
+
+// The verdict of a trial that a manager has cut short.
+pub fn stopped(state: State, id: TrialId, now: Moment) -> Verdict {
+  Verdict { decided_at: now, result: :stopped, adopted: false, tally: tally_of(state, id) }
+}
+
+fn tally_of(state: State, id: TrialId) -> Tally {
+  votes = state.votes_in(id)
+  ties = state.participants.count_under(id) - votes.wins - votes.losses
+  Tally { wins: votes.wins, losses: votes.losses, ties }
 }

@@ -9,6 +9,7 @@ import ./draft { Lineup, Side }
 import ./enrollment { Percent }
 import ./plan { Plan }
 import ./ranking { Ranking }
+import ./verdict { result_of, Verdict }
 
 // A manager has this role or a higher one, and other members have 0.
 pub const manager_role = 1
@@ -37,7 +38,13 @@ pub data Trial {
   started_at: Moment,
   ended_at: Moment?,
   plan: Plan? = none,
+  verdict: Verdict? = none,
 }
+
+pub fn Trial.awaits_verdict(self) -> Bool { @plan is not none and @verdict is none }
+
+// An open trial holds off other trials, and changes of the current ranking.
+pub fn Trial.is_open(self) -> Bool { @ended_at is none or @awaits_verdict() }
 
 // The time that many seconds after its start.
 pub fn Trial.time_at(self, seconds: Int) -> Moment { @started_at + 1s * seconds }
@@ -45,22 +52,28 @@ pub fn Trial.time_at(self, seconds: Int) -> Moment { @started_at + 1s * seconds 
 // When its plan next has something to do. A step that has been taken or overtaken doesn't count.
 pub fn Trial.next_due(self) -> Moment? {
   plan = try @plan
-  if @ended_at is not none { return none }
+  if @verdict is not none { return none }
+  if @ended_at is not none { return @time_at(plan.seconds + plan.grace) }
   @time_at(plan.steps.first_where(step => step.percent > @percent)?.at else plan.seconds)
 }
 
 pub fn Trial.is_behind(self, now: Moment) -> Bool { @next_due() is some(due) and due <= now }
 
-// A trial that's running has this key, which no two may share.
+// A trial has each of these keys while it applies, and no two may share one.
 const running_key = "running"
+const open_key = "open"
 pub data TrialIndexes { status: store.Index<Text>, due: store.Due }
 
 pub TrialIndexes is store.Indexes<TrialId, Trial> {
   fn add_keys(edit self, _id: TrialId, trial: Trial) {
     if trial.ended_at is none { @status.add_unique(running_key) }
+    if trial.is_open() { @status.add_unique(open_key) }
     @due.add(trial.next_due())
   }
 }
+
+// How many of a trial's readers prefer the proposed ranking, and how many the current one.
+pub data Votes { wins: Size = 0, losses: Size = 0 }
 
 // A page as it was served. `previous` is the page that the reader scrolled on from.
 // `trial` is none if the page wasn't blended, and then its pickers mean nothing.
@@ -83,7 +96,7 @@ pub data Credit { trial: TrialId, side: Side }
 // wasn't blended.
 pub data Reaction { author: MemberId, page: PageId, credit: Credit? }
 
-// Reactions are counted through these, so there's no total that could fall out of step with them.
+// Feeds and reports count reactions through these.
 pub data ReactionIndexes {
   post: store.Index<PostId>,
   reader_and_author: store.Index<(MemberId, MemberId)>,
@@ -116,6 +129,10 @@ pub type State {
 
   // When a trial first served a reader any posts, by trial and reader.
   pub participants: store.Table<(TrialId, MemberId), Moment> = store.Table(),
+
+  // For each planned trial that has had a vote. A verdict is reached in one change, which has no
+  // time to go through a million readers as a report does.
+  pub votes: store.Table<TrialId, Votes> = store.Table(),
 
   // By reader and id. These far outnumber the other rows, so they're kept on disk.
   pub pages: store.Table<(MemberId, PageId), Private<Page>, store.OnDisk, PageIndexes> =
@@ -159,6 +176,8 @@ pub fn State.credited(self, trial: TrialId, reader: MemberId, side: Side) -> Siz
   Size(@reactions.count_by(it => it.credit, (trial, reader, side.name)))
 }
 
+pub fn State.votes_in(self, trial: TrialId) -> Votes { @votes.get(trial) else Votes {} }
+
 pub fn State.has_ranking(self, name: RankingName) -> Bool {
   name == built_in_name or @rankings.has(name)
 }
@@ -179,6 +198,19 @@ pub fn State.running_trial(self) -> (TrialId, Trial)? {
   }
 
   @trials.find(it => it.status, running_key)
+}
+
+pub fn State.open_trial(self) -> (TrialId, Trial)? {
+  // It finds a trial that's open, unless none is.
+  claim if result is some((id, trial)) {
+    @trials.row(id) == trial and trial.is_open()
+  } else {
+    every id: TrialId {
+      if @trials.row(id) is some(trial) { not trial.is_open() }
+    }
+  }
+
+  @trials.find(it => it.status, open_key)
 }
 
 // For claims, which may look at any reader's page.

@@ -2,6 +2,7 @@
 // would notice if a rule were weakened or removed.
 
 import server/members
+import ./outcome { Tally }
 import ./plan { Step }
 
 // Returns whether the rules let `user_id` make this edit to `before`. "boss" is a manager.
@@ -146,7 +147,8 @@ test "a trial is only widened or ended, and then never changes" {
   expect not allows(with_trial(hot_trial), "boss", state => state.trials.remove("t"))
 }
 
-test "a running trial is against the current ranking" {
+test "an open trial is against the current ranking" {
+  expect not allows(with_trial(run_out(60s)), "boss", state => state.current_ranking = "hot")
   expect not allows(with_trial(hot_trial), "boss", state => state.current_ranking = "hot")
 }
 
@@ -283,9 +285,9 @@ test "a member has at most 250,000 reactions" {
   expect not allows(before, "ann", state => state.reactions.put(("ann", "q"), reaction_on("1")))
 }
 
-// It widens to 50 percent at 10 s, and ends at 60 s.
+// It widens to 50 percent at 10 s, ends at 60 s and is decided at 70 s.
 fn planned(age: Duration) -> Trial {
-  plan = Plan { seconds: 60, steps: [Step { at: 10, percent: 50 }] }
+  plan = Plan { seconds: 60, steps: [Step { at: 10, percent: 50 }], grace: 10 }
   Trial { ..hot_trial, started_at: Moment.epoch() - age, plan }
 }
 
@@ -315,6 +317,67 @@ test "a page isn't served until a plan has taken the steps and the end that are 
     var before = with_trial(Trial { ..planned(age), percent })
     before.participants.put(("t", "ann"), Moment.epoch())
     expect allows(before, "ann", state => state.pages.put(("ann", "1"), anns_page(trial: "t")))
+      == is_allowed
+  }
+}
+
+fn run_out(age: Duration) -> Trial {
+  Trial { ..planned(age), percent: 50, ended_at: Moment.epoch() - age + 60s }
+}
+
+const won = Verdict {
+  decided_at: Moment.epoch(),
+  result: :proposed,
+  adopted: false,
+  tally: Tally { wins: 6, losses: 0, ties: 1 },
+}
+
+fn with_six_wins(trial: Trial) -> State {
+  var state = with_trial(trial)
+  for i in 0..7 { state.participants.put(("t", "{i}"), Moment.epoch()) }
+  state.votes.put("t", Votes { wins: 6 })
+  state
+}
+
+fn may_decide(user_id: Str, trial: Trial, given: Verdict?) -> Bool {
+  decided = Trial { ..trial, verdict: given }
+  allows(with_six_wins(trial), user_id, state => state.trials.put("t", decided))
+}
+
+test "a verdict follows from its plan and the votes" {
+  expect may_decide("", run_out(70s), won)
+  wrong = [
+    (run_out(71s), won),
+    (run_out(69s), Verdict { ..won, decided_at: Moment.epoch() + 1s }),
+    (planned(70s), won),
+    (Trial { ..run_out(70s), plan: none }, won),
+    (run_out(70s), Verdict { ..won, result: :inconclusive }),
+    (run_out(70s), Verdict { ..won, tally: Tally { wins: 7, losses: 0, ties: 0 } }),
+    (run_out(70s), Verdict { ..won, tally: Tally { wins: 6, losses: 0, ties: 0 } }),
+  ]
+
+  for (trial, given) in wrong { expect not may_decide("boss", trial, given) }
+}
+
+test "only a manager stops a plan, and only before its verdict's time" {
+  stopped = Verdict { ..won, result: :stopped }
+  expect may_decide("boss", run_out(70s - 1ms), stopped)
+  expect not may_decide("", run_out(70s - 1ms), stopped)
+  expect not may_decide("boss", run_out(70s), stopped)
+}
+
+test "a verdict never changes, and nor does an end" {
+  decided = Trial { ..run_out(70s), verdict: Verdict { ..won, result: :stopped } }
+  expect not may_decide("boss", decided, won) and not may_decide("boss", decided, none)
+  expect not may_become("boss", run_out(65s), Trial { ..run_out(65s), ended_at: Moment.epoch() })
+  expect not may_become("boss", run_out(65s), Trial { ..run_out(65s), percent: 51 })
+}
+
+test "a reaction isn't saved until a verdict that's due has been reached" {
+  var before = with_anns_pages()
+  for (age, is_allowed) in [(70s - 1ms, true), (70s, false)] {
+    before.trials.put("t", run_out(age))
+    expect allows(before, "ann", state => state.reactions.put(("ann", "p"), reaction_on("1")))
       == is_allowed
   }
 }

@@ -16,6 +16,7 @@ pub State is saved_state.Stored {
       current_ranking: _,
       trials: _,
       participants: _,
+      votes: _,
       pages,
       reactions: _,
     } = after
@@ -41,7 +42,7 @@ pub State is saved_state.Stored {
     proved require kept_follows
 
     kept_trials = tx.keeps_rule(
-      "a trial is only widened or ended, and then never changes",
+      "a trial is only widened, ended and given a verdict, and then never changes",
       trials_only_widen(before, after),
     )
     proved require kept_trials
@@ -114,6 +115,18 @@ pub State is saved_state.Stored {
     )
     proved require kept_schedule
 
+    kept_verdicts = tx.keeps_rule(
+      "a verdict follows from its plan and the votes, unless a manager stops the trial before it",
+      verdicts_follow_plans(before, after, tx),
+    )
+    proved require kept_verdicts
+
+    kept_cutoff = tx.keeps_rule(
+      "a reaction isn't saved until a verdict that's due has been reached",
+      after.reactions.all_changes(before.reactions, (_, _, _) => not owes_verdict(after, tx.now)),
+    )
+    proved require kept_cutoff
+
     // Otherwise a manager could appoint a second account, which would outlast their dismissal.
     tx.guard_rule(
       "only the first manager appoints or dismisses managers",
@@ -126,9 +139,9 @@ pub State is saved_state.Stored {
       pages.all_old_rows(before.pages, page => tx.now >= inspect(page).served_at + page_lifetime),
     )
 
-    if after.running_trial() is some((_, trial)) {
+    if after.open_trial() is some((_, trial)) {
       is_current = trial.current == after.current_ranking
-      tx.guard_rule("a running trial is against the current ranking", is_current)
+      tx.guard_rule("an open trial is against the current ranking", is_current)
     }
 
     guard_quotas(after, edit tx)
@@ -192,9 +205,11 @@ fn trials_only_widen(before: State, after: State) -> Bool {
   after.trials.all_changes(before.trials, (_, old_trial, new_trial) => {
     was = old_trial else return true
     trial = new_trial else return false
-    was.ended_at is none
-      and trial.percent >= was.percent
-      and trial == Trial { ..was, percent: trial.percent, ended_at: trial.ended_at }
+    Trial { percent, ended_at, verdict, .. } = trial
+    percent >= was.percent
+      and (was.ended_at is none or (ended_at == was.ended_at and percent == was.percent))
+      and (verdict == was.verdict or was.awaits_verdict())
+      and trial == Trial { ..was, percent, ended_at, verdict }
   })
 }
 
@@ -208,6 +223,35 @@ fn trials_follow_plans(before: State, after: State, tx: Tx) -> Bool {
     (trial.percent == was.percent or is_step)
       and (trial.ended_at == was.ended_at or (trial.ended_at == end and end <= tx.now))
   })
+}
+
+fn verdicts_follow_plans(before: State, after: State, tx: Tx) -> Bool {
+  after.trials.all_changes(before.trials, (id, old_trial, new_trial) => {
+    trial = new_trial else return true
+    given = trial.verdict else return true
+    if old_trial?.verdict is not none { return true }
+
+    plan = trial.plan else return false
+    due = trial.time_at(plan.seconds + plan.grace)
+    is_timely = if given.result == :stopped {
+      tx.role >= manager_role and given.decided_at == tx.now and tx.now < due
+    } else {
+      given.decided_at == due and due <= tx.now
+    }
+
+    tally = given.tally
+    is_timely
+      and trial.ended_at is not none
+      and (given.result == :stopped or given.result == result_of(tally, plan.min_votes))
+      and before.votes_in(id) == Votes { wins: tally.wins, losses: tally.losses }
+      and before.participants.count_under(id) == tally.wins + tally.losses + tally.ties
+  })
+}
+
+fn owes_verdict(state: State, now: Moment) -> Bool {
+  (_, trial) = state.open_trial() else return false
+  plan = trial.plan else return false
+  trial.verdict is none and trial.time_at(plan.seconds + plan.grace) <= now
 }
 
 fn participants_stay(before: State, after: State, tx: Tx) -> Bool {

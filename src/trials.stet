@@ -9,6 +9,7 @@ import ./plan { Plan }
 import ./rankings { RankingView }
 import ./schedule
 import ./state { database, RankingName, State, Trial, TrialId }
+import ./verdict { VerdictView }
 
 pub fn add_routes(edit router: http.Router<Text>) {
   // Each of these routes is for managers alone.
@@ -28,6 +29,7 @@ pub data TrialView {
   started_at: Moment,
   ended_at: Moment?,
   plan: Plan?,
+  verdict: VerdictView?,
 }
 
 pub TrialView is Json { writes_null = true }
@@ -41,6 +43,7 @@ pub fn view(state: State, id: TrialId, trial: Trial) -> TrialView {
     started_at: trial.started_at,
     ended_at: trial.ended_at,
     plan: trial.plan,
+    verdict: trial.verdict.map(it => it.view()),
   }
 }
 
@@ -59,8 +62,9 @@ fn begin(caller: Staff<Text>, request: Request, new: NewTrial) -> Response {
   }
 
   database.write(request, caller, (state, tx) => {
+    schedule.catch_up(edit state, edit tx)
     rankings.check_exists(state, new.proposed)
-    rankings.check_no_trial_runs(state)
+    rankings.check_no_trial_is_open(state)
     id = tx.new_id()
     trial = Trial {
       current: state.current_ranking,
@@ -93,13 +97,14 @@ fn widen(caller: Staff<Text>, request: Request, id: Str, share: Share) -> Respon
   })
 }
 
-// Ending a trial again changes nothing.
+// This also stops a plan, even in its grace. Ending a trial again changes nothing.
 fn end(caller: Staff<Text>, request: Request, id: Str) -> Response {
   database.write(request, caller, (state, tx) => {
     schedule.catch_up(edit state, edit tx)
     var trial = error.found(state.trials.get(id))
-    if trial.ended_at is none {
-      trial.ended_at = tx.now
+    if trial.is_open() {
+      if trial.ended_at is none { trial.ended_at = tx.now }
+      if trial.awaits_verdict() { trial.verdict = schedule.stopped(state, id, tx.now) }
       state.trials.put(id, trial)
     }
 
