@@ -6,6 +6,7 @@ import server/members { Member }
 import server/store
 import server/verbs { HasRole, Verbs }
 import ./paging { Listing }
+import ./schedule
 import ./state { database, first_manager_role, manager_role, MemberId }
 
 pub fn add_routes(edit router: http.Router<Text>) {
@@ -89,8 +90,11 @@ fn dismiss(caller: Staff<Text>, request: Request, name: Str) -> Response {
 
 // The library also refuses with 403 unless the caller outranks that member.
 fn set_role(caller: Staff<Text>, request: Request, name: Str, role: Int) -> Response {
-  database.write(request, caller, (_, tx) => {
+  database.write(request, caller, (state, tx) => {
     if tx.role < first_manager_role { fail error.forbidden() }
+
+    // A verdict that's due goes by the roles as they were.
+    schedule.catch_up(edit state, edit tx)
 
     // This doesn't find a name with an @, since a stranger may have joined under that address.
     member = error.found(tx.members.by_name(name))

@@ -4,7 +4,7 @@ import server/jobs
 import server/saved_state { Tx }
 import ./outcome { Tally }
 import ./plan { Plan }
-import ./state { database, State, Trial, TrialId }
+import ./state { database, is_a_manager, State, Trial, TrialId }
 import ./verdict { Verdict }
 
 pub fn add_job(edit router: http.Router<Text>) {
@@ -28,7 +28,9 @@ pub fn catch_up(edit state: State, edit tx: Tx) {
   if decided_at <= tx.now {
     tally = tally_of(state, id)
     result = verdict.result_of(tally, plan.min_votes)
-    trial.verdict = Verdict { decided_at, result, adopted: false, tally }
+    adopted = plan.adopt and result == :proposed and is_a_manager(tx.members, trial.started_by)
+    trial.verdict = Verdict { decided_at, result, adopted, tally }
+    if adopted { state.current_ranking = trial.proposed }
   }
 
   state.trials.put(id, trial)

@@ -2,6 +2,7 @@
 // disk before its response is sent.
 part state_rules
 
+import server/members
 import server/private_rows { Private }
 import server/saved_state { Tx }
 import server/store
@@ -16,6 +17,10 @@ pub const manager_role = 1
 pub const first_manager_role = 2
 
 pub type MemberId = Text
+
+pub fn is_a_manager(everyone: members.Members, id: MemberId?) -> Bool {
+  id is some(known) and everyone.get(known) is some(member) and member.role >= manager_role
+}
 
 // Ids come from `tx.new_id()`, so a later one sorts after an earlier one.
 pub type PostId = Text
@@ -39,6 +44,7 @@ pub data Trial {
   ended_at: Moment?,
   plan: Plan? = none,
   verdict: Verdict? = none,
+  started_by: MemberId? = none,  // It's none in data from before there were plans.
 }
 
 pub fn Trial.awaits_verdict(self) -> Bool { @plan is not none and @verdict is none }

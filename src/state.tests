@@ -1,7 +1,6 @@
 // These tests break each rule in `State.rules` on purpose. The routes never do, so nothing else
 // would notice if a rule were weakened or removed.
 
-import server/members
 import ./outcome { Tally }
 import ./plan { Step }
 
@@ -380,4 +379,23 @@ test "a reaction isn't saved until a verdict that's due has been reached" {
     expect allows(before, "ann", state => state.reactions.put(("ann", "p"), reaction_on("1")))
       == is_allowed
   }
+}
+
+fn may_adopt(trial: Trial, given: Verdict, current: RankingName = "hot") -> Bool {
+  allows(with_six_wins(trial), "", state => {
+    state.trials.put("t", Trial { ..trial, verdict: given })
+    state.current_ranking = current
+  })
+}
+
+test "a verdict only adopts a winner that its plan says to, and only once" {
+  plan = Plan { seconds: 60, grace: 10, adopt: true }
+  (trial, adopted) = (Trial { ..run_out(70s), plan }, Verdict { ..won, adopted: true })
+  expect may_adopt(trial, adopted)
+  expect not may_adopt(trial, won) and not may_adopt(trial, adopted, built_in_name)
+  expect not may_adopt(run_out(70s), adopted)
+  expect not may_adopt(Trial { ..trial, verdict: adopted }, adopted)
+
+  demanding = Trial { ..trial, plan: Plan { ..plan, min_votes: 7 } }
+  expect not may_adopt(demanding, Verdict { ..adopted, result: :too_few })
 }

@@ -97,9 +97,10 @@ pub State is saved_state.Stored {
     proved require kept_rankings
 
     kept_current = tx.keeps_rule(
-      "only a manager changes the current ranking, and to one that exists",
+      "only a manager changes the current ranking, to one that exists, or a verdict that adopts",
       after.current_ranking == before.current_ranking
-        or (is_manager and after.has_ranking(after.current_ranking)),
+        or (is_manager and after.has_ranking(after.current_ranking))
+        or is_adoption(before, after),
     )
     proved require kept_current
 
@@ -120,6 +121,12 @@ pub State is saved_state.Stored {
       verdicts_follow_plans(before, after, tx),
     )
     proved require kept_verdicts
+
+    kept_adoptions = tx.keeps_rule(
+      "a verdict only adopts a winner that its plan says to, which becomes current with it",
+      only_winners_are_adopted(before, after, is_manager),
+    )
+    proved require kept_adoptions
 
     kept_cutoff = tx.keeps_rule(
       "a reaction isn't saved until a verdict that's due has been reached",
@@ -246,6 +253,25 @@ fn verdicts_follow_plans(before: State, after: State, tx: Tx) -> Bool {
       and before.votes_in(id) == Votes { wins: tally.wins, losses: tally.losses }
       and before.participants.count_under(id) == tally.wins + tally.losses + tally.ties
   })
+}
+
+// A manager's request may reach a verdict that's late, and then choose another ranking.
+fn only_winners_are_adopted(before: State, after: State, is_manager: Bool) -> Bool {
+  after.trials.all_changes(before.trials, (_, old_trial, new_trial) => {
+    trial = new_trial else return true
+    given = trial.verdict else return true
+    if old_trial?.verdict is not none or not given.adopted { return true }
+
+    given.result == :proposed
+      and trial.plan?.adopt == true
+      and (is_manager or after.current_ranking == trial.proposed)
+  })
+}
+
+fn is_adoption(before: State, after: State) -> Bool {
+  (id, was) = before.open_trial() else return false
+  trial = after.trials.get(id) else return false
+  was.verdict is none and trial.verdict?.adopted == true and after.current_ranking == was.proposed
 }
 
 fn owes_verdict(state: State, now: Moment) -> Bool {

@@ -73,6 +73,7 @@ fn begin(caller: Staff<Text>, request: Request, new: NewTrial) -> Response {
       started_at: tx.now,
       ended_at: none,
       plan: new.plan,
+      started_by: tx.user_id,
     }
 
     state.trials.insert(id, trial)

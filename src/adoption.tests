@@ -1,0 +1,91 @@
+// `move_clock` makes a plan's time come before its job notices, so the next request finds it late.
+import server/scenarios { kill, move_clock, start }
+import ./poll { Poll, summary, vote }
+import ./scenes { open_page, preference_at, sign_up, texts_on, with_server }
+
+with scenarios
+
+const adopting = `{"seconds":4,"adopt":true}`
+
+test "a plan adopts its winner, once" {
+  with_server(() => {
+    poll = Poll()
+    run = poll.begin(`{"seconds":4,"min_votes":9,"adopt":true}`)
+    expect run.begun.json_at("verdict") == "null"
+    vote(poll.readers[..8], "old")
+    vote(poll.readers[8..], "new")
+    early = run.report()
+    expect early.text_at("winner") == "proposed" and early.json_at("trial.verdict") == "null"
+    expect poll.current() == "newest"
+
+    run.wait_until(6s)
+    report = run.report()
+    expect run.time_of(report, "trial.ended_at") == 4s
+    expect run.time_of(report, "trial.verdict.decided_at") == 4s
+    expect summary(report) == "proposed: 9 = 8 + 1 + 0, adopted" and poll.current() == "friends"
+    expect report.json_at("trial.verdict.p_value") == "0.0390625"
+    expect preference_at(report, "trial.verdict.preference") == "0.8889 0.5175 0.9972"
+
+    expect poll.boss.put("/current-ranking", `{"name":"newest"}`).status() == 200
+    expect run.end().status() == 200
+    kill()
+    start([])
+    run.wait_until(2m)
+    expect poll.current() == "newest" and run.report().body == report.body
+  })
+}
+
+test "a winner is adopted at the next start if the server was down" {
+  with_server(() => {
+    poll = Poll()
+    run = poll.begin(`{"seconds":4,"grace":1,"adopt":true}`)
+    vote(poll.readers[..6], "old")
+    run.wait_until(2s)
+    kill()
+    run.wait_until(8s)
+    start([])
+
+    run.wait_until(10s)
+    report = run.report()
+    expect run.time_of(report, "trial.ended_at") == 4s
+    expect run.time_of(report, "trial.verdict.decided_at") == 5s
+    expect summary(report) == "proposed: 6 = 6 + 0 + 0, adopted" and poll.current() == "friends"
+  })
+}
+
+test "a winner is adopted just when its trial's starter is a manager at the verdict's time" {
+  // These methods are sent to /managers/ann before that time, and then just after it.
+  (early, late, is_adopted) = each(
+    ("DELETE", "", false),
+    ("DELETE PUT", "", true),
+    ("DELETE", "PUT", false),
+    ("", "DELETE", true),
+  )
+
+  with_server(() => {
+    (poll, ann) = (Poll(), sign_up("ann"))
+    _ = poll.boss.put("/managers/ann", "")
+    run = poll.begin(adopting, by: ann)
+    vote(poll.readers[..6], "old")
+    for method in early.words() { _ = poll.boss.call(method, "/managers/ann", "") }
+    move_clock(4s)
+    expect run.report().json_at("trial.verdict") == "null"
+    for method in late.words() { _ = poll.boss.call(method, "/managers/ann", "") }
+
+    run.wait_until(6s)
+    expect summary(run.report()).starts_with("proposed: 6 = 6 + 0 + 0")
+    expect run.report().json_at("trial.verdict.adopted") == "{is_adopted}"
+    expect poll.current() == if is_adopted { "friends" } else { "newest" }
+  })
+}
+
+test "a page is ranked by the winner from the verdict's time on, however late the job is" {
+  with_server(() => {
+    poll = Poll()
+    run = poll.begin(adopting)
+    vote(poll.readers[..6], "old")
+    move_clock(4s)
+    for reader in poll.readers[6..] { expect texts_on(open_page(reader)) == ["old", "new"] }
+    expect run.report().int_at("readers") == 6
+  })
+}
