@@ -1,7 +1,8 @@
 // `move_clock` makes a plan's time come before its job notices, so the next request finds it late.
-import server/scenarios { kill, move_clock, start }
+import tasks
+import server/scenarios { kill, move_clock, power_loss, start, wait }
 import ./poll { Poll, summary, vote }
-import ./scenes { open_page, preference_at, sign_up, texts_on, with_server }
+import ./scenes { open_page, preference_at, react_to_text, sign_up, texts_on, with_server }
 
 with scenarios
 
@@ -87,5 +88,54 @@ test "a page is ranked by the winner from the verdict's time on, however late th
     move_clock(4s)
     for reader in poll.readers[6..] { expect texts_on(open_page(reader)) == ["old", "new"] }
     expect run.report().int_at("readers") == 6
+  })
+}
+
+test "a verdict that has been seen never changes, whatever fails or races at its time" {
+  set_time_limit(120s)
+  with_server(() => {
+    poll = Poll(7)
+    run = poll.begin(adopting)
+    vote(poll.readers[..6], "old")
+    page = open_page(poll.readers[6])
+    run.wait_until(each(3.99s, 3.999s))
+    seen = simulate(() => tasks.map_index(3, caller => {
+      if caller == 0 { _ = react_to_text(poll.readers[6], page, "old") }
+      (reply, path) = if caller == 1 {
+        (run.end(), "verdict")
+      } else {
+        (run.report(), "trial.verdict")
+      }
+
+      if reply.end is :status(200) { reply.json_at(path) } else { "null" }
+    }))
+
+    power_loss()
+    start([])
+    wait(2s)
+    expect react_to_text(poll.readers[6], page, "new").status() == 204
+    last = run.end()
+    expect seen.all(it => it == "null" or it == last.json_at("verdict"))
+
+    has_won = run.time_of(last, "verdict.decided_at") == 4s
+    expect last.text_at("verdict.result") == if has_won { "proposed" } else { "stopped" }
+    expect last.json_at("verdict.adopted") == "{has_won}"
+    expect (poll.current() == "friends") == has_won
+  })
+}
+
+test "a plan finishes by itself, whatever fails on the way" {
+  set_time_limit(120s)
+  with_server(() => {
+    poll = Poll(6)
+    run = poll.begin(`{"seconds":2,"grace":1,"adopt":true}`)
+    vote(poll.readers, "old")
+    simulate(() => wait(4s))
+
+    wait(2s)
+    report = run.report()
+    expect summary(report) == "proposed: 6 = 6 + 0 + 0, adopted" and poll.current() == "friends"
+    expect run.time_of(report, "trial.ended_at") == 2s
+    expect run.time_of(report, "trial.verdict.decided_at") == 3s
   })
 }

@@ -1,10 +1,10 @@
 // `two_worlds` plays a scene with a secret and without it. The outsiders then try every route,
 // including any that's added later, and have to get the same bytes in both.
-import server/scenarios { TestClient, anonymous }
+import server/scenarios { TestClient, anonymous, wait }
 import server/two_worlds
 import ./scenes {
-  begin_trial, follow, manager, open_page, publish, react, react_to_text, sign_up, Town,
-  with_server,
+  begin_planned, begin_trial, follow, manager, open_page, publish, react, react_to_text,
+  set_percent, sign_up, Town, with_server,
 }
 
 with scenarios
@@ -45,6 +45,28 @@ test "a reader can't tell that they're in a trial" {
     page = open_page(ann, "size=2")
     expect react(ann, page, posts[3]).status() == 204
     _ = open_page(ann, "after={page.text_at("id")}")
+  })
+}
+
+test "a reader can't tell that a plan is running, in its grace or decided" {
+  set_time_limit(5m)
+  two_worlds.run(with_server, worlds => {
+    (boss, ann, bo) = (manager(), sign_up("ann"), sign_up("bo"))
+    follow(ann, bo)
+    posts = ["one", "two", "three"].map(text => publish(bo, text))
+    trial = worlds.secretly(
+      owner: boss,
+      outsiders: [ann],
+      () => begin_planned(boss, "newest", 100, `{"seconds":20,"grace":30,"adopt":true}`),
+    )
+
+    _ = set_percent(ann, trial.text_at("id"), 100)
+    page = open_page(ann)
+    for post in posts {
+      expect react(ann, page, post).status() == 204
+      _ = open_page(ann)
+      wait(30s)
+    }
   })
 }
 
