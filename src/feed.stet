@@ -132,6 +132,8 @@ fn add_page(edit state: State, edit tx: Tx, wanted: Wanted) -> PageId {
     last compose returned page and state.saved_page(tx.user_id, result) == page
   }
 
+  claim if succeeds and (old state).counts_every_credit() { state.counts_every_credit() }
+
   id = tx.new_id()
   offered = on_offer(state, tx, wanted.after)
   page = compose(state, tx, wanted, offered, draft.toss_coins(wanted.size))

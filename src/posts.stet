@@ -78,6 +78,8 @@ pub fn complete_timelines() {
 }
 
 fn add_to_timelines(edit state: State, ids: [PostId]) {
+  claim identical(state, State { ..old state, timelines: state.timelines })
+
   spec was = state
   for id in ids {
     invariant identical(state, State { ..was, timelines: state.timelines })

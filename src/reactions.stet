@@ -5,9 +5,11 @@ import server/http { Request, Response, SignedIn }
 import server/saved_state { Tx }
 import server/verbs { Verbs }
 import ./access
-import ./draft
+import ./draft { Side }
 import ./schedule
-import ./state { Credit, database, MemberId, PageId, PostId, Reaction, State }
+import ./state {
+  Credit, database, MemberId, PageId, PostId, Reaction, State, votes_follow_reactions,
+}
 
 pub fn add_routes(edit router: http.Router<Text>) {
   router.write("PUT /pages/:id/reactions/:post", add)
@@ -34,20 +36,35 @@ fn save(edit state: State, tx: Tx, id: PageId, post: PostId) {
     state.reactions.row((tx.user_id, post))?.page == id
   }
 
+  claim votes_follow_reactions(old state, state, tx.user_id)
+
   page = access.page(state, access.writer_for(tx), id)
   side = page.lineup.picker_of(post) else fail error.not_found("that post isn't on the page")
   credit = page.trial.map(trial => Credit { trial, side })
 
   key = (tx.user_id, post)
   if not state.reactions.has(key) {
-    state.reactions.insert(key, Reaction { author: state.post(post).author, page: id, credit })
-    if credit is some(earned) { count_vote(edit state, tx.user_id, earned) }
+    insert(edit state, tx.user_id, post, Reaction {
+      author: state.post(post).author,
+      page: id,
+      credit,
+    })
   }
 }
 
-// Brings a planned trial's votes up to date with a credit that has just been saved.
-fn count_vote(edit state: State, reader: MemberId, credit: Credit) {
-  Credit { trial, side } = credit
+// Saves a new reaction, and keeps a planned trial's votes in step with it.
+fn insert(edit state: State, reader: MemberId, post: PostId, reaction: Reaction) {
+  claim votes_follow_reactions(old state, state, reader)
+
+  spec was = state
+  state.reactions.insert((reader, post), reaction)
+  prove every id: Text {
+    every picker: Side { gains_credit(was, state, reader, reaction, id, picker) }
+  } by {
+    counts_new_credit(was, state, reader, post, reaction, id, picker)
+  }
+
+  Credit { trial, side } = reaction.credit else return
   if state.trials.get(trial)?.plan is none { return }
 
   lead = state.credited(trial, reader, :proposed) - state.credited(trial, reader, :current)
@@ -61,4 +78,42 @@ fn count_vote(edit state: State, reader: MemberId, credit: Credit) {
   }
 
   state.votes.put(trial, votes)
+}
+
+// That side's count for the reader went up by one if the reaction is its credit, and else stayed.
+spec fn gains_credit(
+  was: State,
+  state: State,
+  reader: MemberId,
+  reaction: Reaction,
+  trial: Text,
+  side: Side,
+) -> Bool {
+  gain = Int(reaction.credit == Credit { trial, side })
+  state.saved_credits(trial, reader, side)
+    == min(was.saved_credits(trial, reader, side) + gain, 1 << 50)
+}
+
+proof fn counts_new_credit(
+  was: State,
+  state: State,
+  reader: MemberId,
+  post: PostId,
+  reaction: Reaction,
+  trial: Text,
+  side: Side,
+) {
+  require state.reactions.differs_only_at(was.reactions, (reader, post))
+  require was.reactions.row((reader, post)) is none
+  require identical(state.reactions.row((reader, post)), some(reaction))
+  claim gains_credit(was, state, reader, reaction, trial, side)
+
+  (before, after) = (was.earned(trial, reader, side), state.earned(trial, reader, side))
+  if reaction.credit == (Credit { trial, side }) {
+    prove after == before.with_entry((reader, post), reaction)
+    prove after.size() == before.size() + 1
+  } else {
+    prove after == before
+    prove after.size() == before.size()
+  }
 }

@@ -58,25 +58,20 @@ fn readers_in(state: State, trial: TrialId) -> List<MemberId> {
   state.participants.keys_in(:under(trial)).map(((_, reader)) => reader)
 }
 
-// How many more of the reader's saved reactions went to the proposed ranking than to the current.
-spec fn lead(state: State, trial: TrialId, reader: MemberId) -> Int {
-  state.saved_credits(trial, reader, :proposed) - state.saved_credits(trial, reader, :current)
-}
-
 fn report_on(state: State, id: TrialId) -> Report {
   claim succeeds == state.trials.has(id)
 
   // It describes the trial that was asked about.
   claim if succeeds {
-    state.trials.row(id) is some(saved) and result.trial == trials.view(state, id, saved)
+    state.trials.row(id) is some(saved) and identical(result.trial, trials.view(state, id, saved))
   }
 
   // Each reader counts once, by their saved reactions.
   spec voters = readers_in(state, id)
   claim if succeeds {
     result.readers == voters.size
-      and result.wins == voters.count(it => lead(state, id, it) > 0)
-      and result.losses == voters.count(it => lead(state, id, it) < 0)
+      and result.wins == voters.count(it => state.lead(id, it) > 0)
+      and result.losses == voters.count(it => state.lead(id, it) < 0)
       and result.wins + result.losses + result.ties == result.readers
   }
 

@@ -4,7 +4,7 @@ import server/jobs
 import server/saved_state { Tx }
 import ./outcome { Tally }
 import ./plan { Plan }
-import ./state { database, is_a_manager, State, Trial, TrialId }
+import ./state { database, is_a_manager, manager_role, State, Trial, TrialId }
 import ./verdict { Verdict }
 
 pub fn add_job(edit router: http.Router<Text>) {
@@ -18,6 +18,30 @@ fn take_turn(edit state: State, edit tx: Tx, _due: TrialId) { catch_up(edit stat
 // Does all that a plan should have done by now. The job can run late, so any change that a plan
 // bears on, or that bears on a plan, begins with this too.
 pub fn catch_up(edit state: State, edit tx: Tx) {
+  // A verdict that's due is reached, and adopts just when it should.
+  claim if (old state).open_trial() is some((key, open))
+      and open.plan is some(agreed)
+      and open.verdict is none
+      and open.started_at + 1s * (agreed.seconds + agreed.grace) <= tx.now {
+    state.trials.row(key)?.verdict is some(given)
+      and given.result != :stopped
+      and given.adopted
+        == (agreed.adopt
+          and given.result == :proposed
+          and open.started_by is some(starter)
+          and tx.members.get(starter) is some(member)
+          and member.role >= manager_role)
+      and state.current_ranking
+        == if given.adopted { open.proposed } else { old state.current_ranking }
+  }
+
+  // It only changes trials and the current ranking.
+  claim identical(state, State {
+    ..old state,
+    trials: state.trials,
+    current_ranking: state.current_ranking,
+  })
+
   (id, was) = state.open_trial() else return
   plan = was.plan else return
   if not was.is_behind(tx.now) { return }
@@ -25,7 +49,7 @@ pub fn catch_up(edit state: State, edit tx: Tx) {
   tx.allow_when_full()
   var trial = run_until(was, plan, tx.now)
   decided_at = trial.time_at(plan.seconds + plan.grace)
-  if decided_at <= tx.now {
+  if trial.awaits_verdict() and decided_at <= tx.now {
     tally = tally_of(state, id)
     result = verdict.result_of(tally, plan.min_votes)
     adopted = plan.adopt and result == :proposed and is_a_manager(tx.members, trial.started_by)

@@ -58,7 +58,7 @@ pub fn Trial.time_at(self, seconds: Int) -> Moment { @started_at + 1s * seconds 
 // When its plan next has something to do. A step that has been taken or overtaken doesn't count.
 pub fn Trial.next_due(self) -> Moment? {
   plan = try @plan
-  if @verdict is not none { return none }
+  if not @is_open() { return none }
   if @ended_at is not none { return @time_at(plan.seconds + plan.grace) }
   @time_at(plan.steps.first_where(step => step.percent > @percent)?.at else plan.seconds)
 }
@@ -168,11 +168,23 @@ pub fn State.reactions_to(self, post: PostId) -> Size {
 
 // What `credited` finds through an index, counted from the rows themselves.
 pub spec fn State.saved_credits(self, trial: TrialId, reader: MemberId, side: Side) -> Int {
-  earned = @reactions.contents().filter((key, reaction) => {
+  min(@earned(trial, reader, side).size(), 1 << 50)  // The store counts no higher.
+}
+
+pub spec fn State.earned(
+  self,
+  trial: TrialId,
+  reader: MemberId,
+  side: Side,
+) -> SpecMap<(MemberId, PostId), Reaction> {
+  @reactions.contents().filter((key, reaction) => {
     key.0 == reader and reaction.credit == Credit { trial, side }
   })
+}
 
-  min(earned.size(), 1 << 50)  // The store counts no higher.
+// How many more of the reader's saved reactions went to the proposed ranking than to the current.
+pub spec fn State.lead(self, trial: TrialId, reader: MemberId) -> Int {
+  @saved_credits(trial, reader, :proposed) - @saved_credits(trial, reader, :current)
 }
 
 // How many of the reader's reactions that side has earned in the trial.

@@ -157,19 +157,22 @@ pub State is saved_state.Stored {
     if not tx.skips_proof {
       proved require if before.counts_every_credit() { after.counts_every_credit() }
       proved require if before.keeps_its_readers() { after.keeps_its_readers() }
+      proved require if before.has_fair_verdicts() { after.has_fair_verdicts() }
+      proved require votes_follow_reactions(before, after, tx.user_id)
     }
   }
 }
 
-// These two are about all of the rows, and not one change. They hold of a new store, and every
+// These three are about all of the rows, and not one change. They hold of a new store, and every
 // change keeps them.
 pub proof fn new_state_is_valid() {
   claim State {}.counts_every_credit() and State {}.keeps_its_readers()
+  claim State {}.has_fair_verdicts()
 }
 
 // No credit is lost: whoever has earned one in a trial, or has a page on which they could, is one
 // of the readers that its report counts.
-spec fn State.counts_every_credit(self) -> Bool {
+pub spec fn State.counts_every_credit(self) -> Bool {
   every reader: MemberId {
     every post: PostId {
       if @reactions.row((reader, post))?.credit is some(credit) {
@@ -192,6 +195,38 @@ spec fn State.keeps_its_readers(self) -> Bool {
         @trials.row(id) is some(trial)
           and if enrollment.includes(id, trial.percent, reader) returns is_in { is_in }
       }
+    }
+  }
+}
+
+// Unless it was stopped, a planned trial that has ended had its full run. One that adopted its
+// proposal had enough votes too, and led by more than one.
+spec fn State.has_fair_verdicts(self) -> Bool {
+  every id: TrialId {
+    if @trials.row(id) is some(trial) and trial.plan is some(plan) {
+      had_full_run = trial.ended_at == trial.started_at + 1s * plan.seconds
+      is_running = trial.ended_at is none and trial.verdict is none
+      (is_running or had_full_run or trial.verdict?.result == :stopped)
+        and if trial.verdict is some(given) and given.adopted {
+          had_full_run
+            and given.tally.wins + given.tally.losses >= plan.min_votes
+            and given.tally.wins > given.tally.losses + 1
+        }
+    }
+  }
+}
+
+// A planned trial's votes move just as the preference of the member who made the change does, by
+// their saved reactions. Nobody else's reactions can have changed. The store counts up to 1 << 50.
+pub spec fn votes_follow_reactions(before: State, after: State, member: MemberId) -> Bool {
+  every id: TrialId {
+    (was, votes) = (before.votes_in(id), after.votes_in(id))
+    (old_lead, lead) = (before.lead(id, member), after.lead(id, member))
+    if before.trials.row(id)?.plan is none {
+      votes == was
+    } else if before.reactions.contents().size() < 1 << 50 {
+      votes.wins - was.wins == Int(lead > 0) - Int(old_lead > 0)
+        and votes.losses - was.losses == Int(lead < 0) - Int(old_lead < 0)
     }
   }
 }
