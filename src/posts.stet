@@ -82,7 +82,6 @@ fn add_to_timelines(edit state: State, ids: [PostId]) {
 
   spec was = state
   for id in ids {
-    invariant identical(state, State { ..was, timelines: state.timelines })
     invariant every key: (MemberId, PostId) {
       state.timelines.row(key) == was.timelines.row(key)
         or (was.posts.row(key.1) is some(post)

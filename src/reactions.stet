@@ -114,6 +114,5 @@ proof fn counts_new_credit(
     prove after.size() == before.size() + 1
   } else {
     prove after == before
-    prove after.size() == before.size()
   }
 }
