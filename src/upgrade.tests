@@ -1,5 +1,5 @@
-// Starts the server on data from before posts were on disk. slow/memory.py does that with a real
-// old build.
+// Starts the server on data from before posts were on disk, and before trials had plans.
+// slow/memory.py does that with a real old build.
 import server/http
 import server/members
 import server/rules
@@ -8,12 +8,21 @@ import server/saved_state_disk
 import server/scenarios { start }
 import server/store
 import ./main
-import ./scenes { follow, log_in, open_page, publish, read_in_parts, sign_up, texts_on }
+import ./scenes {
+  begin_planned, follow, log_in, manager, open_page, publish, read_in_parts, set_percent, sign_up,
+  texts_on,
+}
 import ./state { Post, PostId }
 
 with scenarios
 
-type OldState { posts: store.Table<PostId, Post> = store.Table() }
+data OldTrial { current: Text, proposed: Text, percent: Int, started_at: Moment, ended_at: Moment? }
+
+type OldState {
+  posts: store.Table<PostId, Post> = store.Table(),
+  trials: store.Table<Text, OldTrial> = store.Table(),
+}
+
 OldState is store.Tables
 
 OldState is saved_state.Stored {
@@ -26,7 +35,7 @@ const old_database = saved_state.Database<OldState>.new()
 // More than one of `posts.complete_timelines`'s batches.
 const old_posts = 600
 
-// Saves Bo and his posts, and then listens.
+// Saves Bo, his posts, an ended trial and a running one, and then listens.
 fn old_main() {
   with saved_state.Store = saved_state_disk.open(old_database) {
     password = members.hash_password("bo password", old_database)
@@ -34,6 +43,18 @@ fn old_main() {
       bo = members.add_account(edit tx, "bo", password, old_database)
       for i in 0..old_posts {
         state.posts.insert(tx.new_id(), Post { author: bo.id, text: "{i}", posted_at: tx.now })
+      }
+
+      for ended_at in [some(tx.now), none] {
+        trial = OldTrial {
+          current: "newest",
+          proposed: "newest",
+          percent: 5,
+          started_at: tx.now,
+          ended_at,
+        }
+
+        state.trials.insert(tx.new_id(), trial)
       }
     })
 
@@ -72,5 +93,23 @@ test "old posts are all listed and served, whatever fails during the upgrade" {
     expect read_in_parts(ann, "/members/bo/posts", ["text"], 200) == expected
     follow(ann, bo)
     expect texts_on(open_page(ann, "size=50")) == expected[..50]
+  })
+}
+
+test "old trials have no plan or verdict, and work as before" {
+  scenarios.run(either_build, () => {
+    start(["BUILD=new", "MANAGER_NAME=boss", "MANAGER_PASSWORD=boss password"])
+    (boss, plan) = (manager(), `{"seconds":4}`)
+    running = boss.get("/trials").text_at("items.0.id")
+    expect begin_planned(boss, "newest", 5, plan).status() == 409
+    expect set_percent(boss, running, 50).status() == 200
+    expect boss.post("/trials/{running}/end", "").status() == 200
+
+    listed = boss.get("/trials")
+    for path in ["0.plan", "0.verdict", "1.plan", "1.verdict"] {
+      expect listed.json_at("items.{path}") == "null"
+    }
+
+    expect begin_planned(boss, "newest", 5, plan).status() == 201
   })
 }
