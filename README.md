@@ -3,7 +3,8 @@
 An HTTP feed service that tells release managers whether a proposed ranking beats the current one.
 Members post, follow and react. For a share of readers, the two rankings take turns picking each
 page's posts, with a coin for who goes first in each round. Reactions are credited to the picker,
-and a report gives wins, losses and ties by reader, with a sign test.
+and a report gives wins, losses and ties by reader, with a sign test. A trial that has a plan runs
+by itself, and gets one final verdict.
 
 ## Running it
 
@@ -22,7 +23,8 @@ enter() {
 boss=$(enter /login boss); ann=$(enter /join ann); bo=$(enter /join bo)
 
 call $boss POST /rankings '{"name": "friends", "freshness": 1, "closeness": 3, "popularity": 1}'
-trial=$(call $boss POST /trials '{"proposed": "friends", "percent": 100}' | field '["id"]')
+trial=$(call $boss POST /trials '{"proposed": "friends", "percent": 100, "plan": {"seconds": 5}}' |
+  field '["id"]')
 
 post=$(call $bo POST /posts '{"text": "Hello"}' | field '["id"]')
 call $ann PUT /following/bo
@@ -30,6 +32,8 @@ page=$(call $ann POST /pages | field '["id"]')
 call $ann PUT /pages/$page/reactions/$post
 
 call $boss GET /trials/$trial/report
+sleep 7
+call $boss GET /trials/$trial/report | field '["trial"]["verdict"]'
 ```
 
 ## Routes
@@ -53,9 +57,9 @@ reply's `next`.
 |-|-|
 | `POST /rankings` `{name, freshness, closeness, popularity}`, `GET /rankings` | Defines and lists rankings. Weights are 0 to 100 |
 | `PUT /current-ranking` `{name}` | Chooses the ranking that feeds use. At first it's the built-in `newest` |
-| `POST /trials` `{proposed, percent}`, `GET /trials` | Starts and lists trials. One runs at a time, for 1 to 100 percent of readers |
+| `POST /trials` `{proposed, percent, plan}`, `GET /trials` | Starts and lists trials. One runs at a time, for 1 to 100 percent of readers. `plan` is optional |
 | `PUT /trials/:id/percent` `{percent}` | Widens a trial |
-| `POST /trials/:id/end` | Ends a trial |
+| `POST /trials/:id/end` | Ends a trial, and stops its plan |
 | `GET /trials/:id/report` | The report |
 | `GET /trials/:id/readers` | Each reader's credits and outcome |
 | `GET /managers` | Lists the managers as `{id, name, first}`, in the order that they joined. Only the first manager can |
@@ -75,14 +79,59 @@ post comes first.
 A reader is a *win* if more of their reactions went to the proposed ranking, a *loss* if more went
 to the current one, and otherwise a *tie*. `p_value` is the exact two-sided sign test of wins
 against losses. `leader` is the ranking that more readers preferred, and `winner` is the leader if
-`p_value` is under 0.05. Choose a trial's length beforehand: ending it as soon as a winner shows
-makes a false one much likelier than 5%.
+`p_value` is under 0.05. `preference` says by how much: its `share` is wins / (wins + losses), and
+`low` and `high` are that share's exact (Clopper-Pearson) 95% interval. It's null with no wins or
+losses.
 
 **Each account is a vote,** and anyone may join. So one person with six accounts can decide a small
 trial.
 
 **A report can move for up to 7 days after its trial ends,** since a reaction on one of the trial's
 pages counts until that page expires.
+
+## Planned trials
+
+**Ship on a planned trial's verdict,** and not on the report's `winner`. The report is live, and
+stopping as soon as it shows a winner makes a false one much likelier than 5%. A plan is fixed at
+the start, and its verdict never changes.
+
+This one starts at 10 percent, widens to 50 after a day, ends after two weeks and waits a day for
+reactions. If `friends` has won, with at least 200 votes cast, it becomes the current ranking.
+
+```sh
+call $boss POST /trials '{"proposed": "friends", "percent": 10, "plan": {
+  "seconds": 1209600, "steps": [{"at": 86400, "percent": 50}],
+  "grace": 86400, "min_votes": 200, "adopt": true}}'
+```
+
+| Field | Meaning |
+|-|-|
+| `seconds` | How long it runs: 1 to 7,776,000. Required |
+| `steps` | Up to 10 of `{at, percent}`, each widening it `at` seconds after its start and before its end. Times and percents rise strictly, from above 0 and above the starting percent. Default empty |
+| `grace` | Seconds to wait for reactions after the end: 0 to 604,800. Default 0 |
+| `min_votes` | The fewest wins plus losses for a decision: 0 to 1,000,000. Default 0 |
+| `adopt` | Whether a winning proposal becomes current. Default false |
+
+You can still widen by hand, and a step that you've overtaken does nothing. Until the verdict,
+starting another trial or setting the current ranking gets 409. If the server is down, what came due
+happens at its next start, with the planned times.
+
+Wherever a trial is shown it has `plan` and `verdict`, each null if there's none. The verdict comes
+`grace` seconds after the end. It has `decided_at`, `result`, `adopted`, and the report's `readers`,
+`wins`, `losses`, `ties`, `p_value` and `preference` as they were then. Later reactions only move
+the report. `result` is the first of these that fits:
+
+| Result | When |
+|-|-|
+| `stopped` | A manager ended the trial before the verdict's time, even in the grace. That decides at once |
+| `too_few` | Wins plus losses are under `min_votes` |
+| `proposed`, `current` | That ranking is the winner |
+| `inconclusive` | Neither is |
+
+The proposal is adopted just when `adopt` is true, the result is `proposed`, and whoever started the
+trial is a manager at the verdict's time.
+
+Take a backup before upgrading from a build without plans, which won't open the data again.
 
 ## Memory
 
@@ -103,8 +152,9 @@ figures are for one kind at a time, measured by `slow/capacity.py` beside a few 
 Rankings, trials, further sessions and a row for each reader in each trial are in memory too.
 
 Once it's full, posting, following and reacting get 507, so a running trial loses those reactions,
-and joining gets 503. Pages, reports, unfollowing and ending a trial still work. So did logging in, on
-a server full of posts, follows or reactions, but it needs memory for a hash, as joining does.
+and joining gets 503. A reader's first page in a trial can get 507 too. Other pages, reports,
+unfollowing and ending a trial still work, and a plan still finishes. Logging in worked on a server
+full of posts, follows or reactions, but it needs memory for a hash, as joining does.
 Restart with a higher `STET_MEMORY` to make room.
 
 The first start on data from a build that kept posts in memory moves them to disk, and needs no more
@@ -159,27 +209,45 @@ For `POST /pages`, the proofs also cover its handler and its JSON.
   reactions, and its totals are the sums of those reactions.
 - Proved: a report names a winner just when more readers preferred that ranking and the p-value of
   its wins and losses is under 0.05. A lead of one reader never wins.
-- Only tested: the list of a trial's readers, and the p-value itself, including that equal rankings
-  make a winner less than 5% of the time.
+- Only tested: the list of a trial's readers, the preference's numbers, and the p-value itself,
+  including that equal rankings make a winner less than 5% of the time.
+
+**Plans and verdicts**
+- Proved: a saved plan or verdict never changes.
+- Proved: a plan only widens its trial, to a step that's due. No page is blended from the planned
+  end on, or served before a step that's due has been taken.
+- Proved: unless a manager stops it before its verdict's time, a trial's end and verdict have
+  exactly the planned times, and its result follows from its counts and `min_votes`.
+- Proved: a planned trial's running wins and losses move just as each reader's saved reactions do,
+  and the verdict takes those. No reaction is saved while a verdict is overdue.
+- Proved: a plan only changes the current ranking together with a new verdict, if it says to adopt,
+  and its proposal won a full run. When a verdict is reached, such a winner is adopted just if the
+  trial's starter is a manager.
+- Only tested: that appointing or dismissing can't get ahead of a late verdict, which plans are
+  refused, that a trial is saved with the plan that was sent and who sent it, and how a verdict is
+  shown. src/plan_model.tests compares verdicts with a plain model.
+- Only tested: that a plan goes on with no request, within 2 seconds. `slow/full_plan.py tmp/main`
+  tries that with memory full, where each step, the end and the verdict showed within 30 ms.
 
 **Who may do and see what**
 - Proved: posts, follows and reactions are only saved by the member whose they are. Only a manager
-  changes rankings and trials, and every route in src/rankings.stet, src/trials.stet and
+  or a plan changes rankings and trials, and every route in src/rankings.stet, src/trials.stet and
   src/reports.stet is for staff. That staff means managers is only tested.
 - Proved: `GET /pages/:id` only shows the caller's own page, and its reply or refusal is the same
   whatever pages others have.
 - Proved: given a page's id, time and posts, the reply that shows it is the same whoever picked the
   posts, whatever trials there are, and whoever was credited with reactions.
-- Only tested: that no other reply to a reader tells of a trial, a picker or someone else's page
-  (src/privacy.tests).
+- Only tested: that no other reply to a reader tells of a trial, a plan, a picker or someone else's
+  page (src/privacy.tests).
 - Only tested: that `GET /managers` has just those who have a manager's rights, and is only for the
   first manager.
 - Not hidden: the posts' order, and how long a reply takes. A reader who opens several pages and
   sees them shuffled can guess that they're in a trial. While `newest` is current, one post that's
   above a newer one shows it, and shows that the proposed ranking picked it.
 
-Checked on every change, at run time: one trial runs at a time, it's against the current ranking, a
-page isn't removed early, only the first manager appoints or dismisses, and the quotas in NOTES.md.
+Checked on every change, at run time: one trial at a time runs or awaits its verdict, it's against
+the current ranking, a page isn't removed early, only the first manager appoints or dismisses, and
+the quotas in NOTES.md.
 
 What survives crashes, disk faults and simultaneous requests is only tested.
 
