@@ -1,10 +1,9 @@
 # Notes
 
 ## Open questions about the spec
-- Should a plan adopt if memory was full during its run? Reactions get 507 then, so the verdict
-  rests on those that were saved. For now it adopts as usual.
-- Should dismissing a manager stop the plan that they started? For now it still widens, ends and
-  gets its verdict, and it adopts if they're appointed again before the verdict's time.
+- In a trial, should a ranking keep its turn when `per_author` passes over its post? The ticket asks
+  for today's order less those posts, but taking them out of a blended page would cost that ranking
+  picks, against rules 2 and 8. So for now it keeps its turn, and picks its best post that fits.
 
 ## Rules that must always hold
 1. I never see the same post twice on a page.
@@ -33,12 +32,17 @@
 15. A plan never narrows a trial, or blends a page after its end.
 16. A verdict counts just the reactions made before its time. Lateness never changes a plan's times
     or what is counted, and a plan finishes even when memory is full.
+17. A page never has more posts by one author than I asked for.
+18. My page is only short when no other post on offer would fit.
+19. If nothing else changes, scrolling on until an empty page shows me every post on offer, once.
 
 ## Other rules that a user would notice
 - Anyone may join, up to 600 an hour from each address.
 - Posts, reactions and accounts can't be deleted. A member can stop following someone.
 - A page is chosen from the 500 newest posts of those whom the reader follows, less the ones that
   the reader has reacted to. It has nobody else's posts, and nobody can follow themselves.
+- `per_author` doesn't reach past those 500, so a busy author can still push others out of them.
+- An empty `per_author=` gets 400, as an empty `size=` does.
 - Any member may follow any other, and read their posts.
 - Starting the server with a new name in `MANAGER_NAME` adds another first manager. Each is listed
   with `first` true, and neither can dismiss the other.
@@ -57,6 +61,10 @@
   by hand doesn't adopt its winner. An ended trial can't be widened or started again.
 - A `plan` of null is no plan. A plan with an unknown field, or a null one, gets 400.
 - A stopped trial takes none of its later steps.
+- A plan adopts as usual even if memory was full during its run. Reactions get 507 then, so its
+  verdict rests on those that were saved.
+- Dismissing a manager doesn't stop their plan, which still widens, ends and gets its verdict. For
+  adopting, only their being a manager at the verdict's time matters.
 - A ranking may be tried against itself, to see what chance alone looks like.
 - A post has 1 to 4,000 bytes of text, and a ranking's name 1 to 100.
 - A member may have 50,000 posts, 5,000 follows, 250,000 reactions and 10,000 saved pages, and
