@@ -48,7 +48,7 @@ reply's `next`.
 | `POST /posts` `{text}` | Posts |
 | `GET /members/:name/posts` | Lists a member's posts, newest first |
 | `PUT`, `DELETE /following/:name`, `GET /following` | Follows, unfollows and lists |
-| `POST /pages?size=20&after=PAGE` | Serves a new page of 1 to 50 posts. `after` scrolls on from a page, without repeats. A short page is the end |
+| `POST /pages?size=20&per_author=2&after=PAGE` | Serves a new page of 1 to 50 posts. `per_author` limits its posts by any one author. `after` scrolls on from a page, without repeats. An empty page is the end, and without `per_author` so is a short one |
 | `GET /pages/:id` | Shows a page again, with the same posts in the same order |
 | `PUT /pages/:id/reactions/:post` | Reacts to a post on that page |
 | `POST /logout` | Ends the session |
@@ -64,6 +64,17 @@ reply's `next`.
 | `GET /trials/:id/readers` | Each reader's credits and outcome |
 | `GET /managers` | Lists the managers as `{id, name, first}`, in the order that they joined. Only the first manager can |
 | `PUT`, `DELETE /managers/:name` | Appoints or dismisses a manager. Only the first manager can |
+
+## Limiting one author's posts
+
+`per_author` is optional, and from 1 to 50. A post whose author already has that many higher on the
+page is passed over, and the posts below move up, until the page is full or none on offer fits. In a
+trial, a ranking whose post is passed over keeps its turn, and picks its best post that fits.
+
+The limit is for that one page. Each page of a scroll counts afresh, and may have another limit or
+none. A post that was passed over can't be reacted to on that page, and is still on offer further
+down the scroll. **So with `per_author`, a short page may have more after it, and only an empty one
+is the end.**
 
 ## Scores and reports
 

@@ -13,6 +13,7 @@ pub fn for_reader(state: State, reader: MemberId, now: Moment) -> List<Candidate
     to_author = state.reactions.count_by(it => it.reader_and_author, (reader, author))
     Candidate {
       post: id,
+      author,
       age: now - posted_at,
       reactions: state.reactions_to(id),
       reactions_to_author: Size(to_author),

@@ -1,5 +1,5 @@
 // Team-draft interleaving: two rankings fill a page as two captains choose teams. In each round a
-// coin says who picks first, and each takes its best post that isn't on the page yet.
+// coin says who picks first, and each takes its best post that fits on the page.
 import server/store
 
 pub type Side = current | proposed
@@ -53,31 +53,53 @@ pub fn Lineup.picker_of(self, post: Str) -> Side? {
 
 pub spec fn is_taken(picks: [Pick], post: Str) -> Bool { picks.any(pick => pick.post == post) }
 
-pub spec fn best_left(order: [Text], picks: [Pick]) -> Text? {
-  order.first_where(post => not is_taken(picks, post))
+// The most posts that a page may have by one author, and who wrote each post on offer.
+pub data Limit { per_author: Size, authors: Map<Text, Text> }
+
+pub spec fn Limit.posts_by(self, author: Text?, picks: [Pick]) -> Int {
+  picks.count(pick => @authors.get(pick.post) == author)
+}
+
+// Whether the post could be next on a page that has those picks.
+pub spec fn Limit.fits(self, post: Str, picks: [Pick]) -> Bool {
+  not is_taken(picks, post) and @posts_by(@authors.get(post), picks) < @per_author
+}
+
+fn Limit.has_room_for(self, post: Str, picks: [Pick]) -> Bool {
+  claim result == @fits(post, picks)
+
+  author = @authors.get(post)
+  picks.all(pick => pick.post != post)
+    and picks.count(pick => @authors.get(pick.post) == author) < @per_author
+}
+
+pub spec fn best_left(order: [Text], picks: [Pick], limit: Limit) -> Text? {
+  order.first_where(post => limit.fits(post, picks))
 }
 
 // Fills a page of `size` posts from two orders of the same posts, or as much of it as they can.
-// `coins` says who picks first in each round of two picks.
-pub fn draft(current: [Text], proposed: [Text], size: Size, coins: [Side]) -> Lineup {
+// `coins` says who picks first in each round of two picks. A side whose best post is over the limit
+// keeps its turn, since taking posts out afterward would leave the sides uneven.
+pub fn draft(current: [Text], proposed: [Text], size: Size, limit: Limit, coins: [Side]) -> Lineup {
   require size <= 2 * coins.size
 
-  // The page is only short if one of the orders has run out.
+  // The page is only short if one of the orders has nothing left that fits.
   claim result.picks.size <= size
   claim result.picks.size == size
-    or current.all(post => is_taken(result.picks, post))
-    or proposed.all(post => is_taken(result.picks, post))
+    or current.all(post => not limit.fits(post, result.picks))
+    or proposed.all(post => not limit.fits(post, result.picks))
 
-  // Each pick is the first post in its picker's order that isn't higher on the page.
+  // Each pick is the first post in its picker's order that fits below those higher on the page.
   claim every place, pick in result.picks {
     order = if pick.picker == :current { current } else { proposed }
-    best_left(order, result.picks[..place]) == some(pick.post)
+    best_left(order, result.picks[..place], limit) == some(pick.post)
   }
 
   // A round's coin says who picks first, and then the other side picks.
   claim every place, pick in result.picks { (pick.picker == coins[place / 2]) == (place % 2 == 0) }
 
-  var picks = List<Pick>()
+  // A post that doesn't fit never will, so each side goes down its order just once.
+  var picks = List<Pick>(), passed = [0, 0]
   while picks.size < size {
     opener = coins[picks.size / 2]
     picker = if picks.size % 2 == 0 { opener } else { opener.other() }
@@ -86,8 +108,9 @@ pub fn draft(current: [Text], proposed: [Text], size: Size, coins: [Side]) -> Li
       :proposed => proposed
     }
 
-    best = order.first_where(post => picks.all(pick => pick.post != post)) else break
-    picks.push(Pick { post: best, picker })
+    edit at = passed[Int(picker)]
+    at += order[at..].find_where(post => limit.has_room_for(post, picks)) else break
+    picks.push(Pick { post: order[at], picker })
   }
 
   Lineup { picks }

@@ -9,7 +9,7 @@ import server/saved_state { Tx }
 import server/verbs { Verbs }
 import ./access
 import ./candidates
-import ./draft { Side }
+import ./draft { Limit, Side }
 import ./enrollment
 import ./posts { PostView }
 import ./ranking { Candidate }
@@ -51,8 +51,9 @@ pub fn view(state: State, everyone: members.Members, id: PageId, page: Page) -> 
 
 type PageSize = Int where 1 <= it <= 50
 
-// `after` is the page that the reader is scrolling on from.
-data Wanted is http.Query { size: PageSize = 20, after: PageId? }
+// `after` is the page that the reader is scrolling on from. No page is longer than 50, so a
+// `per_author` of that is no limit.
+data Wanted is http.Query { size: PageSize = 20, per_author: PageSize = 50, after: PageId? }
 
 // What the store keeps for a retry. The reply itself would be a copy of up to 50 posts.
 data Receipt is Json { id: PageId }
@@ -151,22 +152,31 @@ fn on_offer(state: State, tx: Tx, after: PageId?) -> List<Candidate> {
   candidates.for_reader(state, tx.user_id, tx.now).filter(it => not shown.has(it.post))
 }
 
-// Whether each of that side's picks is the first post in `order` that isn't higher on the page.
-spec fn picks_in_order(page: Page, side: Side, order: [Text]) -> Bool {
+fn limit_for(wanted: Wanted, offered: [Candidate]) -> Limit {
+  Limit { per_author: wanted.per_author, authors: Map.of(offered, it => (it.post, it.author)) }
+}
+
+// Whether each of that side's picks is the first post in `order` that fits below the higher ones.
+spec fn picks_in_order(page: Page, side: Side, order: [Text], limit: Limit) -> Bool {
   picks = page.lineup.picks
   every place, pick in picks {
-    if pick.picker == side { draft.best_left(order, picks[..place]) == some(pick.post) }
+    if pick.picker == side {
+      draft.best_left(order, picks[..place], limit) == some(pick.post)
+    }
   }
 }
 
 fn compose(state: State, tx: Tx, wanted: Wanted, offered: [Candidate], coins: [Side]) -> Page {
+  spec asked = limit_for(wanted, offered)
+  spec by_current = state.ranking(state.current_ranking).order(offered)
+
   // Each side picks by its own ranking. Outside a trial, both pick by the current one.
-  claim picks_in_order(result, :current, state.ranking(state.current_ranking).order(offered))
+  claim picks_in_order(result, :current, by_current, asked)
   claim if result.trial is some(id) {
     state.trials.row(id) is some(trial)
-      and picks_in_order(result, :proposed, state.ranking(trial.proposed).order(offered))
+      and picks_in_order(result, :proposed, state.ranking(trial.proposed).order(offered), asked)
   } else {
-    picks_in_order(result, :proposed, state.ranking(state.current_ranking).order(offered))
+    picks_in_order(result, :proposed, by_current, asked)
   }
 
   // The coins say who picks first in each round.
@@ -174,10 +184,10 @@ fn compose(state: State, tx: Tx, wanted: Wanted, offered: [Candidate], coins: [S
     (pick.picker == coins[place / 2]) == (place % 2 == 0)
   }
 
-  // The page has as many posts as were asked for, or else all that are on offer.
+  // The page has as many posts as were asked for, or else no other on offer would fit.
   claim result.lineup.picks.size <= wanted.size
   claim result.lineup.picks.size == wanted.size
-    or every candidate in offered { draft.is_taken(result.lineup.picks, candidate.post) }
+    or every candidate in offered { not asked.fits(candidate.post, result.lineup.picks) }
 
   current = state.ranking(state.current_ranking).order(offered)
   enrolled = trial_for(state, tx.user_id)
@@ -193,7 +203,7 @@ fn compose(state: State, tx: Tx, wanted: Wanted, offered: [Candidate], coins: [S
     served_at: tx.now,
     previous: wanted.after,
     trial: enrolled.map(((id, _)) => id),
-    lineup: draft.draft(current, proposed, wanted.size, coins),
+    lineup: draft.draft(current, proposed, wanted.size, limit_for(wanted, offered), coins),
   }
 }
 

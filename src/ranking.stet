@@ -8,6 +8,7 @@ pub data Ranking { freshness: Weight, closeness: Weight, popularity: Weight }
 // What a ranking knows of a post, for one reader.
 pub data Candidate {
   post: Text,  // A later post has a greater id.
+  author: Text,
   age: Duration,
   reactions: Size,            // from anyone, to this post
   reactions_to_author: Size,  // from this reader, to any of the author's posts

@@ -1,5 +1,6 @@
 const plain = Candidate {
   post: "a",
+  author: "bo",
   age: 0s,
   reactions: 0,
   reactions_to_author: 0,

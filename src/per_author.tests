@@ -1,0 +1,123 @@
+// Tests of the limit on one author's posts on a page.
+import server/scenarios { Reply, TestClient, kill, start }
+import ./scenes {
+  begin_trial, define_ranking, follow, manager, open_page, publish, react, react_to_text, sign_up,
+  texts_on, with_server,
+}
+
+with scenarios
+
+// Bo is a busy author, and Cy is Ann's friend. `posts` has each post's id, by its text.
+data Crowd { boss: TestClient, ann: TestClient, bo: TestClient, posts: Map<Text, Text> }
+
+fn Crowd.new() -> Crowd {
+  (boss, ann, bo, cy, di) = (manager(), sign_up("ann"), sign_up("bo"), sign_up("cy"), sign_up("di"))
+  for author in [bo, cy, di] { follow(ann, author) }
+  follow(cy, ann)
+
+  var posts = Map<Text, Text>()
+  for text in "d1 c1 c2 b1 b2 c3 b3 b4 b5".words() {
+    author = if text[0] == 'b' { bo } else if text[0] == 'c' { cy } else { di }
+    posts[text] = publish(author, text)
+  }
+
+  _ = define_ranking(boss, "friends", 0, 100, 0)
+  Crowd { boss, ann, bo, posts }
+}
+
+fn shown(page: Reply) -> Text { texts_on(page).join(" ") }
+
+fn scroll_on(reader: TestClient, page: Reply, query: Str) -> Reply {
+  open_page(reader, "{query}&after={page.text_at("id")}")
+}
+
+test "posts over the limit are passed over, and come further down the scroll" {
+  with_server(() => {
+    ann = Crowd().ann
+    var page = open_page(ann, "size=5&per_author=2")
+    expect shown(page) == "b5 b4 c3 c2 d1"
+    for expected in ["b3 b2 c1", "b1", ""] {
+      page = scroll_on(ann, page, "size=5&per_author=2")
+      expect shown(page) == expected
+    }
+  })
+}
+
+test "a limit that isn't passed changes nothing" {
+  with_server(() => {
+    ann = Crowd().ann
+    for query in ["size=5", "size=5&per_author=4", "size=5&per_author=50"] {
+      expect shown(open_page(ann, query)) == "b5 b4 b3 c3 b2"
+    }
+  })
+}
+
+test "a limit is only for its own page" {
+  with_server(() => {
+    ann = Crowd().ann
+    first = open_page(ann, "size=2&per_author=1")
+    expect shown(first) == "b5 c3"
+    expect shown(scroll_on(ann, first, "size=4")) == "b4 b3 b2 b1"
+  })
+}
+
+test "a post that was passed over can't be reacted to on that page" {
+  with_server(() => {
+    Crowd { ann, posts, .. } = Crowd()
+    page = open_page(ann, "per_author=1")
+    expect shown(page) == "b5 c3 d1"
+    expect react(ann, page, posts["b4"]).status() == 404
+    expect react(ann, page, posts["b5"]).status() == 204
+    expect shown(ann.get("/pages/{page.text_at("id")}")) == "b5 c3 d1"
+    expect shown(open_page(ann, "per_author=1")) == "b4 c3 d1"
+  })
+}
+
+test "a limited page keeps the current ranking's order" {
+  with_server(() => {
+    Crowd { boss, ann, .. } = Crowd()
+    _ = boss.put("/current-ranking", `{"name":"friends"}`)
+    expect shown(open_page(ann, "size=4&per_author=2")) == "c3 c2 b5 b4"
+  })
+}
+
+test "a limit that isn't a whole number from 1 to 50 is refused, and saves no page" {
+  with_server(() => {
+    Crowd { boss, ann, .. } = Crowd()
+    trial = begin_trial(boss, "friends", 100).text_at("id")
+    for value in ["0", "51", "-1", "1.5", "x", "", "null", "99999999999999999999"] {
+      expect ann.post("/pages?per_author={value}", "").status() == 400
+    }
+
+    // A saved page would have made her one of its readers.
+    expect boss.get("/trials/{trial}/report").int_at("readers") == 0
+  })
+}
+
+test "a retry gets the same limited page, after a new post and a restart" {
+  with_server(() => {
+    crowd = Crowd()
+    ann = crowd.ann.with_header("idempotency-key", "k")
+    first = open_page(ann, "size=3&per_author=1")
+    expect shown(first) == "b5 c3 d1"
+    _ = publish(crowd.bo, "b6")
+    kill()
+    start([])
+    expect open_page(ann, "size=3&per_author=1").body == first.body
+    expect ann.post("/pages?size=3&per_author=2", "").text_at("error") == "key_reused"
+  })
+}
+
+test "a reaction on a limited page is credited to the post's picker" {
+  with_server(() => {
+    Crowd { boss, ann, .. } = Crowd()
+    trial = begin_trial(boss, "friends", 100).text_at("id")
+    page = open_page(ann, "size=2&per_author=2")
+    expect texts_on(page).sorted() == ["b5", "c3"]
+    expect react_to_text(ann, page, "c3").status() == 204
+
+    report = boss.get("/trials/{trial}/report")
+    expect report.int_at("readers") == 1 and report.int_at("wins") == 1
+    expect report.int_at("reactions.proposed") == 1 and report.int_at("reactions.current") == 0
+  })
+}
