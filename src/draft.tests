@@ -69,6 +69,29 @@ test "a draft agrees with two captains" (posts: Few, size: Few, seed: Int) {
   expect picks.size == min(posts, size)
 }
 
+type Author = a | b | c | d | e
+
+test "a limited draft is as full as its limit allows, and no fuller" (
+  authors: List<Author>,
+  size: Few,
+  per_author: Few,
+  seed: Int,
+) {
+  var rng = random.new(seed)
+  current = List.filled_by(authors.size, i => "{authors[i].name}{i}")
+  var proposed = copy current
+  rng.shuffle(edit proposed)
+  coins = List.filled_by(size, _ => Side.all[rng.below(2)])
+
+  picks = draft(current, proposed, size, by_initial(per_author, current), coins).picks
+  for author in Author.all {
+    expect picks.count(it => it.post.starts_with(author.name)) <= per_author
+  }
+
+  room = Author.all.sum(author => min(authors.count(it => it == author), per_author))
+  expect picks.size == min(size, room)
+}
+
 test "over all the coins, each side gets each place equally often" {
   var current_picks = [0; 5]
   for bits in 0..8 {

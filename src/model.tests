@@ -60,23 +60,36 @@ fn Model.feed(self, weights: Weights, reader: Int, scrolled: [Int], now: Moment)
   scored.sorted().map(it => -it.1)
 }
 
+fn Model.fits(self, post: Int, higher: [Int], per_author: Int?) -> Bool {
+  if higher.has(post) { return false }
+  most = per_author else return true
+  higher.count(it => @posts[it].author == @posts[post].author) < most
+}
+
 // Returns what a round would be if `first` picked before `second`.
-fn round_of(first: [Int], second: [Int], taken: [Int]) -> List<Int> {
+fn Model.round_of(self, first: [Int], second: [Int], taken: [Int], per_author: Int?) -> List<Int> {
   var round = List<Int>()
   for order in [first, second] {
-    round.push(order.first_where(it => not taken.has(it) and not round.has(it)) else break)
+    higher = taken + round
+    round.push(order.first_where(it => @fits(it, higher, per_author)) else break)
   }
 
   round
 }
 
 // Fails the test unless some coins would make those two orders give this page.
-fn find_pickers(shown: [Int], current: [Int], proposed: [Int]) -> List<Pick> {
+fn Model.find_pickers(
+  self,
+  shown: [Int],
+  current: [Int],
+  proposed: [Int],
+  per_author: Int?,
+) -> List<Pick> {
   var picks = List<Pick>()
   for round in shown.chunks(2) {
     taken = shown[..picks.size]
-    current_led = round == round_of(current, proposed, taken).first_items(round.size)
-    proposed_led = round == round_of(proposed, current, taken).first_items(round.size)
+    current_led = round == @round_of(current, proposed, taken, per_author).first_items(round.size)
+    proposed_led = round == @round_of(proposed, current, taken, per_author).first_items(round.size)
     expect current_led or proposed_led
 
     for turn, post in round {
@@ -95,8 +108,17 @@ fn time_at(reply: Reply, field: Str) -> Moment {
   time.parse(reply.text_at(field)) else panic("that isn't a time")
 }
 
-fn Model.open(edit self, client: TestClient, reader: Int, size: Int, after: Page?) {
-  reply = open_page(client, "size={size}&after={after.map(it => it.reply.text_at("id")) else ""}")
+fn Model.open(
+  edit self,
+  client: TestClient,
+  reader: Int,
+  size: Int,
+  per_author: Int?,
+  after: Page?,
+) {
+  var query = "size={size}&after={after.map(it => it.reply.text_at("id")) else ""}"
+  if per_author is some(most) { query += "&per_author={most}" }
+  reply = open_page(client, query)
   shown = List.filled_by(reply.int_at("posts.size"), place => {
     id = reply.text_at("posts.{place}.id")
     Int(@posts.find_where(it => it.id == id) else panic("nobody posted that"))
@@ -106,9 +128,17 @@ fn Model.open(edit self, client: TestClient, reader: Int, size: Int, after: Page
   scrolled = after.map(page => page.scrolled + page.picks.map(it => it.post)) else []
   current = @feed(@current, reader, scrolled, now)
   proposed = @feed(@running.map(it => @trials[it].proposed) else @current, reader, scrolled, now)
-  expect shown.size == min(size, current.size)
 
-  picks = find_pickers(shown, current, proposed)
+  // Outside a trial the page is the top of this list, and in one it's just as long.
+  var fitting = List<Int>()
+  for post in current {
+    if @fits(post, fitting, per_author) { fitting.push(post) }
+  }
+
+  expect shown.size == min(size, fitting.size)
+  expect @running is not none or shown == fitting.first_items(size)
+
+  picks = @find_pickers(shown, current, proposed, per_author)
   @pages.push(Page { reader, reply, trial: @running, scrolled, picks })
 }
 
@@ -210,15 +240,16 @@ test "pages and reports agree with a plain model" (seed: Int) {
     model.toggle_trial(boss, edit rng)
     for _ in 0..50 {
       (member, size) = (rng.below(names.size), 1 + rng.below(50))
+      per_author: Int? = if rng.below(2) == 0 { none } else { 1 + rng.below(size) }
       earlier = copy rng.choice(model.pages.last_items(4))
       match rng.below(12) {
         0 => model.toggle_trial(boss, edit rng)
         1 => model.toggle_follow(clients, member, rng.below(names.size))
         2 => model.publish(clients[member], member)
         3 => move_clock(1h)
-        4..=5 => model.open(clients[member], member, size, none)
+        4..=5 => model.open(clients[member], member, size, per_author, none)
         6..=7 => if earlier is some(page) {
-          model.open(clients[page.reader], page.reader, size, page)
+          model.open(clients[page.reader], page.reader, size, per_author, page)
         }
         else => if earlier is some(page) {
           for _ in 0..4 {

@@ -1,4 +1,5 @@
 // Tests of the limit on one author's posts on a page.
+import tasks
 import server/scenarios { Reply, TestClient, kill, start }
 import ./scenes {
   begin_trial, define_ranking, follow, manager, open_page, publish, react, react_to_text, sign_up,
@@ -119,5 +120,76 @@ test "a reaction on a limited page is credited to the post's picker" {
     report = boss.get("/trials/{trial}/report")
     expect report.int_at("readers") == 1 and report.int_at("wins") == 1
     expect report.int_at("reactions.proposed") == 1 and report.int_at("reactions.current") == 0
+  })
+}
+
+// Taking posts out of a blended page would leave "newest" just one of these four.
+test "a ranking that favors a busy author still gets half of a limited page" {
+  with_server(() => {
+    Crowd { boss, ann, bo, .. } = Crowd()
+    for name in ["ed", "flo"] {
+      friend = sign_up(name)
+      follow(ann, friend)
+      follow(friend, ann)
+      _ = publish(friend, name)
+    }
+
+    for _ in 0..10 { _ = publish(bo, "busy") }
+    trial = begin_trial(boss, "friends", 100).text_at("id")
+    page = open_page(ann, "size=4&per_author=1")
+    expect texts_on(page).sorted() == ["busy", "c3", "ed", "flo"]
+    for text in texts_on(page) { expect react_to_text(ann, page, text).status() == 204 }
+
+    report = boss.get("/trials/{trial}/report")
+    expect report.int_at("reactions.proposed") == 2 and report.int_at("reactions.current") == 2
+  })
+}
+
+test "pages that are asked for at once each have their own limit" {
+  with_server(() => {
+    ann = Crowd().ann
+    queries = ["per_author=1", "per_author=2", ""]
+    pages = simulate(only: [], () => tasks.map(queries, query => open_page(ann, query)))
+    expect pages.map(shown) == ["b5 c3 d1", "b5 b4 c3 c2 d1", "b5 b4 b3 c3 b2 b1 c2 c1 d1"]
+  })
+}
+
+type Few = Int where 1 <= it <= 6
+
+test "a scroll to an empty page has each post once, whatever its pages' limits" (
+  asked: List<(Few, Few)>,
+  is_in_trial: Bool,
+) {
+  with_server(() => {
+    Crowd { boss, ann, posts, .. } = Crowd()
+    if is_in_trial { expect begin_trial(boss, "friends", 100).status() == 201 }
+
+    var seen = List<Text>(), last = ""
+    for number in 0..=posts.size {
+      (size, per_author) = asked.get(number) else (6, 1)
+      page = open_page(ann, "size={size}&per_author={per_author}&after={last}")
+      if texts_on(page).is_empty() { break }
+      seen.append(texts_on(page))
+      last = page.text_at("id")
+    }
+
+    expect seen.sorted() == posts.keys().sorted()
+  })
+}
+
+test "a feed that one author fills can be scrolled to its end, a post at a time" {
+  set_time_limit(120s)
+  with_server(() => {
+    (ann, bo) = (sign_up("ann"), sign_up("bo"))
+    follow(ann, bo)
+    for number in 0..500 { _ = publish(bo, "{number}") }
+
+    var page = open_page(ann, "per_author=1")
+    for number in reverse 0..500 {
+      expect shown(page) == "{number}"
+      page = scroll_on(ann, page, "per_author=1")
+    }
+
+    expect shown(page) == ""
   })
 }
