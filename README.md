@@ -181,8 +181,11 @@ For `POST /pages`, the proofs also cover its handler and its JSON.
 
 **Pages**
 - Proved: no saved page has a post twice, and its two pick counts differ by one at most.
-- Proved: each pick is the best-scoring post left on offer, by its picker's own ranking, or by the
-  current one outside a trial. A page is only short if it has all that's on offer.
+- Proved: each pick is the best-scoring post left on offer that fits `per_author`, by its picker's
+  own ranking, or by the current one outside a trial.
+- Proved: a page has no more posts by one author than `per_author`, going by the authors that the
+  posts on offer were found with. It's only short if no other post on offer would fit, and only
+  empty if none is on offer. If `per_author` is at least `size`, a short page has all of them.
 - Proved: each round has its own random draw from two values, which decides who picks first.
 - Proved: a reply that shows a page, new or again, has just the saved page's posts, in its order,
   each with its saved text.
@@ -191,9 +194,10 @@ For `POST /pages`, the proofs also cover its handler and its JSON.
 - Only tested: that the store gives back that same receipt, or for a retry the first request's,
   since a proof can't see through it. So is that a post is saved with the text that was sent.
 - Proved: a page that's 7 days old isn't shown, and takes no reaction.
-- Only tested: the scores, looking up a ranking's weights, finding the posts on offer, scrolling,
-  and that a fair request for a new page isn't refused. src/model.tests compares those with a plain
-  model, on pages of up to 50.
+- Only tested: the scores, looking up a ranking's weights, finding the posts on offer and their
+  authors, scrolling, and that a fair request for a new page isn't refused. src/model.tests compares
+  those with a plain model, on pages of up to 50. src/per_author.tests scrolls to an empty page, and
+  checks that every post was shown once.
 - Only tested: that the draws are even. test/coins.stet measures 62,500 rounds on the built server,
   and fails if a side leads more than 51.2% of them, or 56% at any one place on the page.
 

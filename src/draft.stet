@@ -83,6 +83,9 @@ pub spec fn best_left(order: [Text], picks: [Pick], limit: Limit) -> Text? {
 pub fn draft(current: [Text], proposed: [Text], size: Size, limit: Limit, coins: [Side]) -> Lineup {
   require size <= 2 * coins.size
 
+  // No author has more posts than the limit.
+  claim every author: Text? { limit.posts_by(author, result.picks) <= limit.per_author }
+
   // The page is only short if one of the orders has nothing left that fits.
   claim result.picks.size <= size
   claim result.picks.size == size
@@ -95,12 +98,27 @@ pub fn draft(current: [Text], proposed: [Text], size: Size, limit: Limit, coins:
     best_left(order, result.picks[..place], limit) == some(pick.post)
   }
 
+  // A limit that's as long as the page passes over nothing.
+  claim if limit.per_author >= size {
+    every place, pick in result.picks {
+      order = if pick.picker == :current { current } else { proposed }
+      order.first_where(post => not is_taken(result.picks[..place], post)) == some(pick.post)
+    }
+  }
+
   // A round's coin says who picks first, and then the other side picks.
   claim every place, pick in result.picks { (pick.picker == coins[place / 2]) == (place % 2 == 0) }
 
   // A post that doesn't fit never will, so each side goes down its order just once.
   var picks = List<Pick>(), passed = [0, 0]
   while picks.size < size {
+    invariant picks.count(it => it.picker == :current) - picks.count(it => it.picker == :proposed)
+      == if picks.size % 2 == 0 { 0 } else if coins[picks.size / 2] == :current { 1 } else { -1 }
+    invariant every author: Text? { limit.posts_by(author, picks) <= limit.per_author }
+    invariant 0 <= passed[0] <= current.size and 0 <= passed[1] <= proposed.size
+    invariant every i in 0..passed[0] { not limit.fits(current[i], picks) }
+    invariant every i in 0..passed[1] { not limit.fits(proposed[i], picks) }
+
     opener = coins[picks.size / 2]
     picker = if picks.size % 2 == 0 { opener } else { opener.other() }
     order = match picker {

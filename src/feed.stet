@@ -153,6 +153,14 @@ fn on_offer(state: State, tx: Tx, after: PageId?) -> List<Candidate> {
 }
 
 fn limit_for(wanted: Wanted, offered: [Candidate]) -> Limit {
+  // It's the limit that was asked for, and each post has the author that it was offered with.
+  claim result.per_author == wanted.per_author
+  claim every candidate in offered {
+    any same in offered {
+      same.post == candidate.post and result.authors.get(candidate.post) == same.author
+    }
+  }
+
   Limit { per_author: wanted.per_author, authors: Map.of(offered, it => (it.post, it.author)) }
 }
 
@@ -188,6 +196,17 @@ fn compose(state: State, tx: Tx, wanted: Wanted, offered: [Candidate], coins: [S
   claim result.lineup.picks.size <= wanted.size
   claim result.lineup.picks.size == wanted.size
     or every candidate in offered { not asked.fits(candidate.post, result.lineup.picks) }
+
+  // No author has more posts on it than were asked for.
+  claim every author: Text {
+    asked.posts_by(author, result.lineup.picks) <= wanted.per_author
+  }
+
+  // A limit never ends a scroll early, and without one, a short page is the end.
+  claim result.lineup.picks.is_empty() == offered.is_empty()
+  claim if result.lineup.picks.size < wanted.size <= wanted.per_author {
+    every candidate in offered { draft.is_taken(result.lineup.picks, candidate.post) }
+  }
 
   current = state.ranking(state.current_ranking).order(offered)
   enrolled = trial_for(state, tx.user_id)
