@@ -275,9 +275,10 @@ cache. A page reads up to 50 posts from disk, so one that isn't cached waits for
 | Request | Time |
 |-|-|
 | A page of 50 of the longest posts, with 150,000 of those saved | 2 ms, or 4 ms with four clients at once |
-| A page of 50, for a reader who follows 5,000 members | 10 to 11 ms |
-| A page of that reader's longest scroll | 11 to 16 ms |
-| A report on 5,000 readers | 10 to 12 ms |
+| A page of 50, for a reader who follows 5,000 members | 7 to 11 ms |
+| A page of that reader's longest scroll | 8 to 16 ms |
+| A page of theirs with `per_author=1`, which passes over up to 499 posts | 8 to 9 ms |
+| A report on 5,000 readers | 9 to 12 ms |
 
 Pages are composed one at a time, as part of the change that saves them. In a run by hand, 200 busy
 readers with full feeds got about 1,200 pages of the longest posts a second between them.

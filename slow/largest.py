@@ -8,7 +8,16 @@ import tempfile
 
 from built_server import call, each, join, manager, open_page, print_times, react, running
 
-FOLLOWS, POSTS, PAGES, SCROLL = 5_000, 50_000, 10_000, 501
+FOLLOWS, POSTS, PAGES, SCROLL, LIMITED = 5_000, 50_000, 10_000, 501, 500
+
+
+def scroll_to_end(label, reader, query):
+    last, seen = "", []
+    for _ in range(SCROLL):
+        page = open_page(label, reader, f"{query}&after={last}")
+        last = page["id"]
+        seen += [post["id"] for post in page["posts"]]
+    assert len(seen) == len(set(seen)) == 500 and not page["posts"]
 
 
 def run():
@@ -36,14 +45,20 @@ def run():
     call("refused", reader, "PUT", f"/following/m{FOLLOWS + 1}", expect=[409])
     call("list follows", reader, "GET", "/following?limit=200")
 
-    last, seen = "", []
-    for _ in range(SCROLL):
-        page = open_page("page, in the longest scroll", reader, f"size=1&after={last}")
-        last = page["id"]
-        seen += [post["id"] for post in page["posts"]]
-    assert len(seen) == len(set(seen)) == 500
-    for _ in range(PAGES - SCROLL):
-        page = open_page("page, following 5,000", reader, "size=50")
+    scroll_to_end("page, in the longest scroll", reader, "size=1")
+    for _ in range(PAGES - 2 * SCROLL - LIMITED):
+        open_page("page, following 5,000", reader, "size=50")
+
+    def crowd_feed(posts):
+        each(range(posts), lambda _: call("post", others[0], "POST", "/posts", {"text": "busy"}))
+
+    # The most that a full page can pass over is 450 posts, and that a short one can is 499.
+    crowd_feed(451)
+    for _ in range(LIMITED):
+        page = open_page("page, passing over 450", reader, "size=50&per_author=1")
+        assert len({post["author"] for post in page["posts"]}) == 50
+    crowd_feed(49)
+    scroll_to_end("page, longest limited scroll", reader, "size=50&per_author=1")
     call("refused", reader, "POST", "/pages", expect=[409])
     react(reader, page, page["posts"][0])
 
