@@ -177,27 +177,33 @@ shortest. That build can't open the data afterward, so take a backup first.
 The proofs take the library's store and sign-in on trust. Those about what's saved cover every route
 and job. Those about a reply stop at the function that its handler calls, so reading the request,
 passing it to that function and sending the result are only tested. So is writing a reply as JSON.
-For `POST /pages`, the proofs also cover its handler and its JSON.
+For `POST /pages`, the proofs also cover its handler and its JSON, but not reading `size`,
+`per_author` and `after` from the URL, or their defaults.
 
 **Pages**
+
+The posts *on offer* are the 500 newest by those whom the reader follows, less any that the reader
+has reacted to or was shown earlier in the scroll. An older post is never on offer, even if the page
+is short, and new posts can push out one that was passed over.
 - Proved: no saved page has a post twice, and its two pick counts differ by one at most.
 - Proved: each pick is the best-scoring post left on offer that fits `per_author`, by its picker's
   own ranking, or by the current one outside a trial.
-- Proved: a page has no more posts by one author than `per_author`, going by the authors that the
-  posts on offer were found with. It's only short if no other post on offer would fit, and only
-  empty if none is on offer. If `per_author` is at least `size`, a short page has all of them.
+- Proved: a page has no more posts by one author than `per_author`.
+- Proved: a page is only short if no other post on offer would fit, and only empty if none is on
+  offer. If `per_author` is at least `size`, a short page has every post on offer.
+- Only tested, though those rules rest on it: finding the posts on offer and who wrote each, their
+  scores, and looking up a ranking's weights. src/model.tests compares those with a plain model, on
+  pages of up to 50.
 - Proved: each round has its own random draw from two values, which decides who picks first.
 - Proved: a reply that shows a page, new or again, has just the saved page's posts, in its order,
   each with its saved text.
-- Proved: a request for a new page gets the page that it saved. Its change gives the store a receipt
-  for that page, and the reply is for the page on the receipt that the store gives back.
-- Only tested: that the store gives back that same receipt, or for a retry the first request's,
-  since a proof can't see through it. So is that a post is saved with the text that was sent.
+- Proved: a request for a new page gets the page that it saved, if the store hands back the page id
+  that it was given.
+- Only tested: that the store does so, that a retry gets the first request's page, and that a post
+  is saved with the text that was sent.
 - Proved: a page that's 7 days old isn't shown, and takes no reaction.
-- Only tested: the scores, looking up a ranking's weights, finding the posts on offer and their
-  authors, scrolling, and that a fair request for a new page isn't refused. src/model.tests compares
-  those with a plain model, on pages of up to 50. src/per_author.tests scrolls to an empty page, and
-  checks that every post was shown once.
+- Only tested: that scrolling to an empty page shows every post on offer once
+  (src/per_author.tests), and that a valid request for a new page isn't refused.
 - Only tested: that the draws are even. test/coins.stet measures 62,500 rounds on the built server,
   and fails if a side leads more than 51.2% of them, or 56% at any one place on the page.
 
@@ -212,13 +218,14 @@ For `POST /pages`, the proofs also cover its handler and its JSON.
 - Proved: a trial's share never shrinks, a reader who is in at one share is in at every wider one,
   and everyone whom a trial has counted is still within its share. A page is marked as a trial's
   just when that trial is running and its reader is in it.
-- Only tested: that a share of n percent has about that many readers, and that a manager's fair
+- Only tested: that a share of n percent has about that many readers, and that a manager's valid
   request to start, widen or end a trial is carried out.
 
 **Reactions and reports**
 - Proved: a member has one reaction to a post at most, and it never changes. It's credited to the
   trial and the picker that are saved with the page that it names, which is one of that member's
-  own. They can react to any post on such a page until it expires, within their quota.
+  own. They can react to any post on such a page until it expires, within their quota and while the
+  server has room.
 - Proved: a reader who was served blended posts, or has a credited reaction, is among the trial's
   readers for good. Its report counts each of them once, as a win, a loss or a tie by their saved
   reactions, and its totals are the sums of those reactions.
@@ -233,8 +240,8 @@ For `POST /pages`, the proofs also cover its handler and its JSON.
   end on, or served before a step that's due has been taken.
 - Proved: unless a manager stops it before its verdict's time, a trial's end and verdict have
   exactly the planned times, and its result follows from its counts and `min_votes`.
-- Proved: a planned trial's running wins and losses move just as each reader's saved reactions do,
-  and the verdict takes those. No reaction is saved while a verdict is overdue.
+- Proved: a planned trial's count of wins and losses keeps in step with its readers' saved
+  reactions, and the verdict uses that count. No reaction made after a verdict's time gets into it.
 - Proved: a plan only changes the current ranking together with a new verdict, if it says to adopt,
   and its proposal won a full run. When a verdict is reached, such a winner is adopted just if the
   trial's starter is a manager.
@@ -246,8 +253,9 @@ For `POST /pages`, the proofs also cover its handler and its JSON.
 
 **Who may do and see what**
 - Proved: posts, follows and reactions are only saved by the member whose they are. Only a manager
-  or a plan changes rankings and trials, and every route in src/rankings.stet, src/trials.stet and
-  src/reports.stet is for staff. That staff means managers is only tested.
+  or a plan changes rankings and trials.
+- Proved: every route for rankings, trials and reports checks the caller's role. That the role it
+  asks for is a manager's is only tested.
 - Proved: `GET /pages/:id` only shows the caller's own page, and its reply or refusal is the same
   whatever pages others have.
 - Proved: given a page's id, time and posts, the reply that shows it is the same whoever picked the
@@ -258,7 +266,8 @@ For `POST /pages`, the proofs also cover its handler and its JSON.
   first manager.
 - Not hidden: the posts' order, and how long a reply takes. A reader who opens several pages and
   sees them shuffled can guess that they're in a trial. While `newest` is current, one post that's
-  above a newer one shows it, and shows that the proposed ranking picked it.
+  above a newer one shows it, and shows that the proposed ranking picked it. When memory is full,
+  a 507 for a new page can also show that a reader is in a trial.
 
 Checked on every change, at run time: one trial at a time runs or awaits its verdict, it's against
 the current ranking, a page isn't removed early, only the first manager appoints or dismisses, and
