@@ -54,3 +54,72 @@ README.md or NOTES.md names all or part of the first five. Each was seen.
 7. **A limit that's sent in the wrong place is ignored without a word.** `POST /pages` with the body
    `{"per_author": 1}`, or with `?per-author=1`, gets 201 and five posts by bo. Elsewhere, an
    unknown field in a body gets 400.
+
+## 2027-01-08, at f383134
+A second review, of what the first left out. Two bugs, both when memory is full. No lost data, wrong
+credit or panic was seen. The first review's bug and points are still open.
+
+### What was tried
+On the built server:
+- A trial with 50,000 readers in 256 MB, up to full memory and past it, with a plan running and one
+  or four clients asking for pages. A server with room served 510,000 pages with none refused.
+- An upgrade from the build at b535054, with 30,000 posts and with kills during its first starts.
+  Every post, the page, the report, the managers and two retries were as before. Only a list's
+  `next` from the old build didn't carry over.
+- Each data file removed, cut in half and with a bit flipped, and the folder linked, or replaced
+  while in use. It either had every post, or refused with a message.
+- Long and odd ids in each path, one list's `next` in another, odd rankings' names and JSON, and
+  README.md's first example.
+
+In tests that aren't committed: a full disk through a verdict, a clock set back around a plan's end
+and its verdict, a 90-day plan, and freshness mixed with closeness on either side of where two posts
+swap. P-values and intervals agreed with a separate calculation, for up to a million votes.
+
+A real full disk, and a server that's full of members alone, weren't tried.
+
+### Bugs
+Both start from this scene, which takes a minute or two to set up. With `STET_MEMORY=48M`, bo makes
+50 posts, and boss starts a trial of `newest` at 100 percent. 3,000 readers join, 500 from each
+loopback address, and each follows bo and opens a page of 50. They take turns reacting until one
+gets 507, which is after about 35,000 reactions.
+
+**1. On a full server, busy readers stop everyone's pages, and it stays that way after they stop.**
+- Input: after the scene, four clients send `POST /pages` for those readers in turn, each waiting
+  for its last reply. That's about 2,300 a second, and nobody is near their quota.
+- Right answer: 201. All are in the trial already, and README.md says that with memory full, "Other
+  pages, reports, unfollowing and ending a trial still work".
+- What it did: after about 30,000 pages, nearly all got 503 or 507, and from 80 s on every one got
+  503. After 20 s with no requests, a page still got 503, and so did `POST /trials/:id/end`.
+  `GET /healthz` gave 200 throughout.
+- With 256 MB and 50,000 readers, who had 215,000 reactions, it began 20 to 140 s into each of five
+  runs, even with the trial at 1 percent. Then saved pages, unfollowing and `GET /trials` often got
+  503 too, and some writes got 500. In the four runs that then went idle, it was still so 20 to 40 s
+  later, though one had recovered for a while under load. A restart cured it, and in two runs the
+  last 20,000 pages were checked and all there. It didn't happen in three runs with one client.
+
+**2. On a full server, a large trial's report can't be read.**
+- Input: after the scene, boss asks for `GET /trials/:id/report`.
+- Right answer: 200 and the report, by the same sentence in README.md.
+- What it did: 503, "the service is low on memory right now", on every try, and also once the trial
+  was ended. It worked before memory was full. With 256 MB and 49,853 readers it was the same, even
+  after a minute with no requests, and until a restart. It began at 48,000 readers, while posts were
+  still being taken. `GET /trials/:id/readers` still worked.
+
+### For the owner to decide
+Each was seen.
+1. **256 MB fills sooner than README.md's table suggests.** 50,000 members, with two follows, one
+   page and four reactions each in a trial, come to about 60% by that table. They filled it, and
+   joining got 503. A restart on 215,000 reactions used 152 MB and took posts again, but 25,000
+   pages later they got 507. README.md says that pages are on disk, and allows no memory for them.
+2. **A password can never be changed, even the first manager's.** After a restart with a new
+   `MANAGER_PASSWORD`, the old one still logs in and the new one gets 401. Another first manager
+   can't dismiss the old one, as NOTES.md says, so whoever learns that password keeps its rights.
+3. **A full disk stops feeds and plans,** and README.md only speaks of full memory. On a simulated
+   disk that refused every write, pages, reactions, logging in and ending the trial got 507. The
+   plan showed as running 4 minutes after its end. Once there was room, its verdict came within a
+   second, with the planned times.
+4. **A token lasts 30 days,** which neither README.md nor NOTES.md says. Boss's worked on day 29 of
+   a 90-day plan, and got 401 on day 31.
+5. **A clock that's set back shows in the data.** After an hour's step back, `newest` put a post
+   below one that was made before it, and a trial that was then stopped had `ended_at` an hour
+   before `started_at`. No verdict changed, and no ended trial reopened.
