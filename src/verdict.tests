@@ -60,8 +60,8 @@ test "reactions in the grace count, and later ones only move the report" with sc
 
     run.wait_until(5s)
     expect run.time_of(run.report(), "trial.ended_at") == 3s and has_no_verdict(run.report())
-    expect is_refused(begin_trial(boss, "friends", 100), "trial_running")
-    expect is_refused(boss.put("/current-ranking", `{"name":"friends"}`), "trial_running")
+    expect is_refused(begin_trial(boss, "friends", 100), "awaiting_verdict")
+    expect is_refused(boss.put("/current-ranking", `{"name":"friends"}`), "awaiting_verdict")
     expect is_refused(set_percent(boss, run.id, 100), "ended")
     _ = react_to_text(readers[5], pages[5], "old")
     plain = open_page(readers[8])
@@ -76,6 +76,31 @@ test "reactions in the grace count, and later ones only move the report" with sc
     live = ["wins", "losses", "ties", "p_value", "winner"].map(name => report.json_at(name))
     expect live.join(" ") == "6 1 1 0.125 null"
     expect begin_trial(boss, "friends", 100).status() == 201
+  })
+}
+
+test "a refusal in the grace gives the verdict's time" with scenarios {
+  with_server(() => {
+    poll = Poll(0)
+    run = poll.begin(`{"seconds":2,"grace":4}`)
+    expect is_refused(begin_trial(poll.boss, "friends", 100), "trial_running")
+
+    run.wait_until(4s)
+    refusals = [
+      begin_trial(poll.boss, "friends", 100),
+      poll.boss.put("/current-ranking", `{"name":"friends"}`),
+    ]
+
+    run.wait_until(8s)
+    report = run.report()
+    expect report.text_at("trial.verdict.result") == "inconclusive"
+    expect run.time_of(report, "trial.verdict.decided_at") == 6s
+    for refusal in refusals {
+      expect is_refused(refusal, "awaiting_verdict")
+      expect refusal.text_at("message").contains(report.text_at("trial.verdict.decided_at"))
+    }
+
+    expect begin_trial(poll.boss, "friends", 100).status() == 201
   })
 }
 
