@@ -44,7 +44,7 @@ pub fn Run.report(self) -> Reply { @boss.get("/trials/{@id}/report") }
 
 pub fn Run.end(self) -> Reply { @boss.post("/trials/{@id}/end", "") }
 
-fn time_in(reply: Reply, path: Str) -> Moment {
+pub fn time_in(reply: Reply, path: Str) -> Moment {
   time.parse(reply.text_at(path)) else panic("that isn't a time")
 }
 

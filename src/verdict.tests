@@ -1,7 +1,9 @@
+import time
 import server/scenarios { Reply, move_clock }
-import ./poll { Poll, summary, vote }
+import ./poll { Poll, summary, time_in, vote }
 import ./scenes {
-  begin_trial, open_page, preference_at, react_to_text, set_percent, texts_on, with_server,
+  begin_planned, begin_trial, open_page, preference_at, react_to_text, set_percent, texts_on,
+  with_server,
 }
 
 test "the result is the first that fits" {
@@ -101,6 +103,39 @@ test "a refusal in the grace gives the verdict's time" with scenarios {
     }
 
     expect begin_trial(poll.boss, "friends", 100).status() == 201
+  })
+}
+
+// Times are in ticks of 100 seconds.
+test "a refusal only advises ending a trial that's still running" with scenarios {
+  (end, grace, is_job_late) = (each(1, 2), each(0..=2), each(false, true))
+  with_server(() => {
+    poll = Poll(0)
+    (boss, due) = (poll.boss, end + grace)
+    run = poll.begin("\{\"seconds\":{100 * end},\"grace\":{100 * grace}}")
+    verdict_time = time_in(run.begun, "started_at") + 100s * due
+    for now in 0..due {
+      for refusal in [
+        begin_trial(boss, "friends", 100),
+        begin_planned(boss, "friends", 100, `{"seconds":1}`),
+        boss.put("/current-ranking", `{"name":"friends"}`),
+      ] {
+        (code, message) = (refusal.text_at("error"), refusal.text_at("message"))
+        expect refusal.status() == 409
+        if now < end {
+          expect code == "trial_running" and message == "end the running trial first"
+        } else {
+          expect not message.words().any(word => word.starts_with("end") or word == "stop")
+          expect code == "awaiting_verdict" and message.contains(time.format_ms(verdict_time))
+        }
+      }
+
+      if is_job_late { move_clock(100s) } else { run.wait_until(100s * (now + 1)) }
+    }
+
+    expect begin_trial(boss, "friends", 100).status() == 201
+    expect time_in(run.report(), "trial.verdict.decided_at") == verdict_time
+    expect run.report().text_at("trial.verdict.result") == "inconclusive"
   })
 }
 
