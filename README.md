@@ -124,8 +124,9 @@ call $boss POST /trials '{"proposed": "friends", "percent": 10, "plan": {
 | `adopt` | Whether a winning proposal becomes current. Default false |
 
 You can still widen by hand, and a step that you've overtaken does nothing. Until the verdict,
-starting another trial or setting the current ranking gets 409. If the server is down, what came due
-happens at its next start, with the planned times.
+starting another trial or setting the current ranking gets 409. Its error is `trial_running`, or in
+the grace `awaiting_verdict`, with the verdict's time in the message. If the server is down, what
+came due happens at its next start, with the planned times.
 
 Wherever a trial is shown it has `plan` and `verdict`, each null if there's none. The verdict comes
 `grace` seconds after the end. It has `decided_at`, `result`, `adopted`, and the report's `readers`,

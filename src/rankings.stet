@@ -64,9 +64,14 @@ pub fn check_exists(state: State, name: RankingName) {
 }
 
 pub fn check_no_trial_is_open(state: State) {
-  if state.open_trial() is not none {
-    fail error.conflict("end the running trial first", code: "trial_running")
+  (_, trial) = state.open_trial() else return
+
+  // Ending a trial in its grace would lose its run.
+  if trial.ended_at is not none and trial.next_due() is some(due) {
+    fail error.conflict("wait for the last trial's verdict, at {due}", code: "awaiting_verdict")
   }
+
+  fail error.conflict("end the running trial first", code: "trial_running")
 }
 
 data Choice is Json { name: RankingName }
