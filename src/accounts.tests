@@ -1,5 +1,5 @@
 import json
-import server/scenarios { anonymous, kill, start }
+import server/scenarios { anonymous, as_user, kill, Reply, start }
 import ./scenes { manager, read_in_parts, sign_up, with_server }
 
 with scenarios
@@ -134,5 +134,65 @@ test "a long list of managers leaves nobody out" {
     }
 
     expect read_in_parts(boss, "/managers", ["name"], 150) == ["boss"] + names
+  })
+}
+
+fn restart_as(name: Str, password: Str) {
+  start(["MANAGER_NAME={name}", "MANAGER_PASSWORD={password}"])
+}
+
+fn try_login(name: Str, password: Str) -> Reply {
+  anonymous().post("/login", json.object().put("name", name).put("password", password).finish())
+}
+
+test "a restart with a new password replaces the first manager's, and ends their sessions" {
+  with_server(() => {
+    (boss, ann) = (manager(), sign_up("ann"))
+    expect boss.put("/managers/ann", "").status() == 204
+    listed = boss.get("/managers").body
+    start([])
+    expect boss.get("/managers").status() == 200
+
+    restart_as("boss", "another long password")
+    expect boss.get("/managers").status() == 401
+    expect try_login("boss", "boss password").status() == 401
+    renewed = as_user("boss").with_login(try_login("boss", "another long password"))
+    expect renewed.get("/managers").body == listed and ann.get("/trials").status() == 200
+
+    start([])
+    expect renewed.get("/managers").status() == 200
+  })
+}
+
+test "a password that's missing, or that joining would refuse, changes nothing" {
+  with_server(() => {
+    restart_as("longname", "longname password")
+    first = scenes.log_in("longname")
+    for password in ["x", "", "iloveyou", "LongName", " longname ", "x".repeat(4_097)] {
+      join = json.object().put("name", "longname").put("password", password).finish()
+      expect anonymous().post("/join", join).status() == 400
+
+      restart_as("longname", password)
+      expect first.get("/managers").status() == 200
+      expect try_login("longname", "longname password").status() == 200
+    }
+
+    expect try_login("longname", "x").status() == 401
+  })
+}
+
+test "naming a member who isn't a first manager changes nothing about them" {
+  with_server(() => {
+    (ann, cy) = (sign_up("ann"), sign_up("cy"))
+    expect manager().put("/managers/cy", "").status() == 204
+    for (member, allowed, refused) in [
+      (ann, "/following", "/trials"),
+      (cy, "/trials", "/managers"),
+    ] {
+      restart_as(member.name, "another long password")
+      expect member.get(allowed).status() == 200 and member.get(refused).status() == 403
+      expect try_login(member.name, "{member.name} password").status() == 200
+      expect try_login(member.name, "another long password").status() == 401
+    }
   })
 }
