@@ -35,6 +35,8 @@
 17. A page never has more posts by one author than I asked for.
 18. My page is only short when no other post on offer would fit.
 19. If nothing else changes, scrolling on until an empty page shows me every post on offer, once.
+20. Once I've restarted with a first manager's new password, neither the old one nor any earlier
+    token works as them.
 
 ## Other rules that a user would notice
 - Anyone may join, up to 600 an hour from each address.
@@ -46,6 +48,7 @@
 - Any member may follow any other, and read their posts.
 - Starting the server with a new name in `MANAGER_NAME` adds another first manager. Each is listed
   with `first` true, and neither can dismiss the other.
+- If a first manager's password can't be checked or saved, the server doesn't start.
 - A member whose name has an @ after its first character can't be made a manager, and that gets
   404. Addresses aren't confirmed, so it may be a stranger's.
 - A post can only be reacted to on a page, and not from its author's list of posts.

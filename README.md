@@ -36,6 +36,12 @@ sleep 7
 call $boss GET /trials/$trial/report | field '["trial"]["verdict"]'
 ```
 
+**To change a first manager's password,** restart with their name and the new `MANAGER_PASSWORD`.
+That ends all of their sessions, and keeps their id, rights, plans and appointments. A password
+that's the same, missing, or one that joining would refuse changes nothing, so check that the new
+one logs in. Naming any other member changes nothing about them. The first start on data from a
+build that couldn't do this ends the named first manager's sessions once.
+
 ## Routes
 
 `POST /join` and `POST /login` take a `name` and a `password`, and return a bearer `token`, which
@@ -265,6 +271,8 @@ is short, and new posts can push out one that was passed over.
   page (src/privacy.tests).
 - Only tested: that `GET /managers` has just those who have a manager's rights, and is only for the
   first manager.
+- Only tested: that a restart replaces a first manager's password and ends their sessions, and does
+  so for nobody else.
 - Not hidden: the posts' order, and how long a reply takes. A reader who opens several pages and
   sees them shuffled can guess that they're in a trial. While `newest` is current, one post that's
   above a newer one shows it, and shows that the proposed ranking picked it. When memory is full,

@@ -8,5 +8,7 @@ limits src/main.stet
   may edit ($DATA or data) including $MORE_DATA
   // No change is let off the proofs in src/state_rules.stet.
   nobody may use saved_state.Tx.skip_proof
+  // Only a start sets a member's password without asking for the old one.
+  only src/first_manager may use members.allowed_by_app
   // No change is made in another member's name.
   nobody may use saved_state.Tx.act_for

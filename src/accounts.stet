@@ -22,11 +22,6 @@ pub fn add_routes(edit router: http.Router<Text>) {
   })
 }
 
-// This one appoints and dismisses the other managers.
-pub fn add_first_manager() {
-  members.add_admin_from_env("MANAGER_NAME", "MANAGER_PASSWORD", database, role: first_manager_role)
-}
-
 // Fails with 404 if nobody has that name. A name with an @ is a name like any other here, though
 // nothing has confirmed the address. So don't use this to give anyone rights.
 pub fn id_of(everyone: members.Members, name: Str) -> MemberId {

@@ -15,6 +15,7 @@ import server/saved_state_disk
 import ./access
 import ./accounts
 import ./feed
+import ./first_manager
 import ./follows
 import ./posts
 import ./privacy
@@ -67,7 +68,7 @@ fn main() {
   http_config.validate(host)
   with saved_state.Store = saved_state_disk.open(database) {
     posts.complete_timelines()
-    accounts.add_first_manager()
+    first_manager.set_up()
 
     // Up to four cores serve requests. They share what's provided above, and each has its own
     // copy of anything that's created inside this call.

@@ -147,6 +147,10 @@ pub type State {
   // By reader and post, so that a member has one reaction to a post at most.
   pub reactions: store.Table<(MemberId, PostId), Reaction, store.InMemory, ReactionIndexes> =
     store.Table(),
+
+  // A hash of the password that the settings last gave each first manager. The library has one too,
+  // but only checks it for a request.
+  pub first_passwords: store.Table<MemberId, Text> = store.Table(),
 }
 
 pub State is store.Tables

@@ -19,6 +19,7 @@ pub State is saved_state.Stored {
       votes: _,
       pages,
       reactions: _,
+      first_passwords: _,
     } = after
 
     kept_posts = tx.keeps_rule(
