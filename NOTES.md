@@ -1,9 +1,7 @@
 # Notes
 
 ## Open questions about the spec
-- In a trial, should a ranking keep its turn when `per_author` passes over its post? The ticket asks
-  for today's order less those posts, but taking them out of a blended page would cost that ranking
-  picks, against rules 2 and 8. So for now it keeps its turn, and picks its best post that fits.
+None.
 
 ## Rules that must always hold
 1. I never see the same post twice on a page.
@@ -37,6 +35,8 @@
 19. If nothing else changes, scrolling on until an empty page shows me every post on offer, once.
 20. Once I've restarted with a first manager's new password, neither the old one nor any earlier
     token works as them.
+21. In a trial, a ranking whose post is passed over keeps its turn, and picks its best post that
+    fits.
 
 ## Other rules that a user would notice
 - Anyone may join, up to 600 an hour from each address.
