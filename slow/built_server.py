@@ -2,7 +2,9 @@
 import http.client
 import json
 import os
+import socket
 import subprocess
+import threading
 import time
 from collections import defaultdict
 from concurrent.futures import ThreadPoolExecutor
@@ -10,7 +12,7 @@ from contextlib import contextmanager
 
 PORT = int(os.environ.get("PORT", 8099))
 PASSWORD = "a long password"
-times = defaultdict(list)
+times, local = defaultdict(list), threading.local()
 
 
 @contextmanager
@@ -35,6 +37,7 @@ def running(program, folder, **settings):
         finally:
             server.kill()
             server.wait()
+            vars(local).clear()
 
 
 def send(label, token, method, path, body=None, source="127.0.0.1"):
@@ -50,6 +53,22 @@ def send(label, token, method, path, body=None, source="127.0.0.1"):
     times[label].append(time.monotonic() - began)
     connection.close()
     return response.status, json.loads(text) if text else None
+
+
+def status_of(token, method, path, body=""):
+    """Like `send`, but on a connection that stays open, for when there are very many."""
+    if not hasattr(local, "stream"):
+        local.stream = socket.create_connection(("127.0.0.1", PORT), 60).makefile("rwb")
+    head = f"{method} {path} HTTP/1.1\r\nhost: 127.0.0.1\r\nauthorization: Bearer {token}\r\n"
+    head += f"content-type: application/json\r\ncontent-length: {len(body)}\r\n\r\n"
+    local.stream.write((head + body).encode())
+    local.stream.flush()
+    status = int(local.stream.readline().split()[1])
+    headers = dict(line.lower().split(b":", 1) for line in iter(local.stream.readline, b"\r\n"))
+    local.stream.read(int(headers.get(b"content-length", 0)))
+    if b"close" in headers.get(b"connection", b""):
+        del local.stream
+    return status
 
 
 def call(label, token, method, path, body=None, expect=(200, 201, 204), source="127.0.0.1"):

@@ -4,30 +4,13 @@
 Usage: slow/capacity.py PROGRAM members|posts|follows|reactions. Each takes 5 to 60 minutes.
 """
 import itertools
-import socket
 import sys
 import tempfile
 import threading
 
-from built_server import PASSWORD, PORT, call, each, join, manager, open_page, running, send
+from built_server import PASSWORD, call, each, join, manager, open_page, running, send, status_of
 
-numbers, local, is_full = itertools.count(), threading.local(), threading.Event()
-
-
-def status_of(token, method, path, body=""):
-    """Like `send`, but on a connection that stays open, since there are millions of these."""
-    if not hasattr(local, "stream"):
-        local.stream = socket.create_connection(("127.0.0.1", PORT), 60).makefile("rwb")
-    head = f"{method} {path} HTTP/1.1\r\nhost: 127.0.0.1\r\nauthorization: Bearer {token}\r\n"
-    head += f"content-type: application/json\r\ncontent-length: {len(body)}\r\n\r\n"
-    local.stream.write((head + body).encode())
-    local.stream.flush()
-    status = int(local.stream.readline().split()[1])
-    headers = dict(line.lower().split(b":", 1) for line in iter(local.stream.readline, b"\r\n"))
-    local.stream.read(int(headers.get(b"content-length", 0)))
-    if b"close" in headers.get(b"connection", b""):
-        del local.stream
-    return status
+numbers, is_full = itertools.count(), threading.Event()
 
 
 def try_join():

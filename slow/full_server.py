@@ -1,0 +1,71 @@
+#!/usr/bin/env python3
+"""Fills the server's memory with a trial's reactions, and checks what has to work then.
+
+Usage: slow/full_server.py PROGRAM [large]. It has 3,000 readers in 48 MB, or with `large`, 50,000
+in 256 MB. test/full_server.py runs a shorter version.
+"""
+import itertools
+import sys
+import tempfile
+
+from built_server import call, each, join, manager, open_page, running, status_of
+
+LATECOMERS = 600
+
+
+class Scene:
+    """Bo has 50 posts, and everyone follows him. The latecomers have had no page."""
+
+    def __init__(self, percent, readers):
+        self.boss, bo = manager(), join("bo")
+        self.posts = [call("post", bo, "POST", "/posts", {"text": f"{n}"})["id"] for n in range(50)]
+        new = {"proposed": "newest", "percent": percent}
+        self.trial = "/trials/" + call("manage", self.boss, "POST", "/trials", new)["id"]
+
+        members = each(range(readers + LATECOMERS), self.add_member)
+        self.readers, self.latecomers = members[:readers], members[readers:]
+        self.pages = each(self.readers, lambda token: open_page("page", token, "size=50")["id"])
+        self.reactions = self.react_until_full()
+        print(f"full after {self.reactions} reactions")
+
+    @staticmethod
+    def add_member(number):
+        token = join(f"m{number}", f"127.0.1.{1 + number // 500}")  # Each address has a limit.
+        assert status_of(token, "PUT", "/following/bo") == 204
+        return token
+
+    def react_until_full(self):
+        turns = itertools.product(self.posts, zip(self.readers, self.pages))
+        for saved, (post, (token, page)) in enumerate(turns):
+            status = status_of(token, "PUT", f"/pages/{page}/reactions/{post}")
+            if status != 204:
+                assert status == 507, status
+                return saved
+        raise AssertionError("memory isn't full")
+
+    def counts(self):
+        report = call("report", self.boss, "GET", f"{self.trial}/report", expect=[200])
+        del report["trial"]
+        return report
+
+    def end_trial(self):
+        call("manage", self.boss, "POST", f"{self.trial}/end", expect=[200])
+
+
+def everyone_in_the_trial(program, memory, readers):
+    with tempfile.TemporaryDirectory() as folder:
+        with running(program, folder, STET_MEMORY=memory):
+            scene = Scene(100, readers)
+            counts = scene.counts()
+            assert counts["readers"] == readers
+            assert sum(counts["reactions"].values()) == scene.reactions
+            scene.end_trial()
+            assert scene.counts() == counts
+
+        with running(program, folder, STET_MEMORY=memory):
+            assert scene.counts() == counts
+
+
+if __name__ == "__main__":
+    size = ("256M", 50_000) if sys.argv[2:] == ["large"] else ("48M", 3_000)
+    everyone_in_the_trial(sys.argv[1], *size)
