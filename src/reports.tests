@@ -1,3 +1,4 @@
+import tasks
 import server/scenarios {
   Reply, TestClient, becomes_true, day, move_clock, power_loss, set_disk_fault, start,
 }
@@ -5,6 +6,7 @@ import ./scenes {
   begin_trial, follow, open_page, preference_at, publish, react_to_text, texts_on, report_of,
   sign_up, Town, with_server,
 }
+import ./state { Credit, Reaction, Trial }
 
 with scenarios
 
@@ -234,4 +236,36 @@ test "reports agree with a watcher's notes" (steps: List<Step>) {
       expect votes(report_of(town, id)) == expected_votes(served, liked, id)
     }
   })
+}
+
+// A trial whose readers have each reacted to one post, for the two rankings in turn.
+fn trial_with(readers: Size) -> State {
+  var state = State {}
+  state.trials.put("t", Trial {
+    current: "newest",
+    proposed: "newest",
+    percent: 100,
+    started_at: Moment.epoch(),
+    ended_at: none,
+  })
+
+  for i in 0..readers {
+    credit = Credit { trial: "t", side: Side.all[i % 2] }
+    state.participants.put(("t", "reader{i}"), Moment.epoch())
+    state.reactions.put(("reader{i}", "p"), Reaction { author: "bo", page: "1", credit })
+  }
+
+  state
+}
+
+// A server that's short of memory stops any request that needs more than this.
+const smallest_request = 64 << 10
+
+test "a report needs no more memory than the smallest request, however many readers it has" {
+  set_time_limit(120s)
+  readers = each(0, 2, 300, 3_000, 50_000)
+  state = trial_with(readers)
+  limits = tasks.Limits { memory: smallest_request }
+  found = tasks.isolated(limits: limits, () => report_on(state, "t"))
+  expect found.readers == readers and found.wins == readers / 2 and found.losses == readers / 2
 }
