@@ -19,15 +19,15 @@ pub fn Credits.outcome(self) -> Outcome {
 // Numbers of readers.
 pub data Tally { wins: Size, losses: Size, ties: Size }
 
-pub fn tally(readers: [Credits]) -> Tally {
-  claim result.wins == readers.count(it => it.proposed > it.current)
-  claim result.losses == readers.count(it => it.current > it.proposed)
-  claim result.wins + result.losses + result.ties == readers.size
+pub fn Tally.add(edit self, reader: Credits) {
+  claim @wins == old @wins + Int(reader.proposed > reader.current)
+  claim @losses == old @losses + Int(reader.current > reader.proposed)
+  claim @ties == old @ties + Int(reader.current == reader.proposed)
 
-  Tally {
-    wins: readers.count(it => it.outcome() == :win),
-    losses: readers.count(it => it.outcome() == :loss),
-    ties: readers.count(it => it.outcome() == :tie),
+  match reader.outcome() {
+    :win => @wins += 1
+    :loss => @losses += 1
+    :tie => @ties += 1
   }
 }
 

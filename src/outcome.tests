@@ -1,10 +1,12 @@
 fn split(wins: Size, losses: Size) -> Tally { Tally { wins, losses, ties: 0 } }
 
 test "each reader has one vote" {
-  readers = [(0, 1), (2, 3), (900, 0), (4, 4), (0, 0)]
-  credits = readers.map(((current, proposed)) => Credits { current, proposed })
-  expect tally(credits) == Tally { wins: 2, losses: 1, ties: 2 }
-  expect tally([]) == Tally { wins: 0, losses: 0, ties: 0 }
+  var tally = split(0, 0)
+  for (current, proposed) in [(0, 1), (2, 3), (900, 0), (4, 4), (0, 0)] {
+    tally.add(Credits { current, proposed })
+  }
+
+  expect tally == Tally { wins: 2, losses: 1, ties: 2 }
 }
 
 test "the sign test agrees with trying every way that the coins could fall" {

@@ -4,7 +4,7 @@ import json { Json }
 import server/http { Request, Staff }
 import server/verbs { Verbs }
 import ./draft { Side }
-import ./outcome { Credits, Outcome, Preference }
+import ./outcome { Credits, Outcome, Preference, Tally }
 import ./paging { Listing }
 import ./state { database, MemberId, State, TrialId }
 import ./trials { TrialView }
@@ -45,17 +45,66 @@ fn report(_: Staff<Text>, request: Request, id: Str) -> Report {
   database.read(request, state => report_on(state, id))
 }
 
-fn readers_in(state: State, trial: TrialId) -> List<MemberId> {
+spec fn readers_in(state: State, trial: TrialId) -> List<MemberId> {
   // It has each of the trial's readers once, and nobody else.
   claim every reader: MemberId {
     result.has(reader) == state.participants.has((trial, reader))
   }
 
   claim every i in 0..result.size {
-    every j in 0..i { result[i] != result[j] }
+    every j in 0..i { result[j] < result[i] }
   }
 
-  state.participants.keys_in(:under(trial)).map(((_, reader)) => reader)
+  rows = state.participants.entries().filter(((key, _)) => key.0 == trial)
+  rows.map(((key, _)) => key.1)
+}
+
+// `silent` is the readers who have no credit.
+data Totals { tally: Tally, reactions: Credits, silent: Size }
+
+spec fn Totals.add_up(self, state: State, trial: TrialId, readers: [MemberId]) -> Bool {
+  @tally.wins == readers.count(it => state.lead(trial, it) > 0)
+    and @tally.losses == readers.count(it => state.lead(trial, it) < 0)
+    and @tally.wins + @tally.losses + @tally.ties == readers.size
+    and @reactions.current == readers.sum(it => state.saved_credits(trial, it, :current))
+    and @reactions.proposed == readers.sum(it => state.saved_credits(trial, it, :proposed))
+    and @silent == readers.count(it => {
+      state.saved_credits(trial, it, :current) == 0
+        and state.saved_credits(trial, it, :proposed) == 0
+    })
+}
+
+// It takes one reader at a time, since a full server has no memory for a list of them.
+fn totals_in(state: State, trial: TrialId) -> Totals {
+  claim result.add_up(state, trial, readers_in(state, trial))
+
+  var totals = Totals {
+    tally: Tally { wins: 0, losses: 0, ties: 0 },
+    reactions: Credits { current: 0, proposed: 0 },
+    silent: 0,
+  }
+
+  spec readers = readers_in(state, trial)
+  for done, row in state.participants.all().under(trial) {
+    invariant done <= readers.size and totals.add_up(state, trial, readers[..done])
+    invariant every i in done..readers.size { _rest.rows_left().has((trial, readers[i])) }
+    invariant every key: (TrialId, MemberId) {
+      if _rest.rows_left().has(key) {
+        key.0 == trial and any i in done..readers.size { readers[i] == key.1 }
+      }
+    }
+
+    prove done < readers.size
+    prove not readers[done] < row.key().1
+    prove row.key().1 == readers[done]
+    credits = credits_of(state, trial, row.key().1)
+    totals.tally.add(credits)
+    totals.reactions.current += credits.current
+    totals.reactions.proposed += credits.proposed
+    if credits.current == 0 and credits.proposed == 0 { totals.silent += 1 }
+  }
+
+  totals
 }
 
 fn report_on(state: State, id: TrialId) -> Report {
@@ -88,7 +137,7 @@ fn report_on(state: State, id: TrialId) -> Report {
 
   // The statistics and the winner follow from the numbers beside them.
   claim if succeeds {
-    votes = outcome.Tally { wins: result.wins, losses: result.losses, ties: result.ties }
+    votes = Tally { wins: result.wins, losses: result.losses, ties: result.ties }
     identical(result.p_value, votes.p_value())
       and identical(result.preference, votes.preference())
       and (result.leader == :proposed) == (result.wins > result.losses)
@@ -97,19 +146,15 @@ fn report_on(state: State, id: TrialId) -> Report {
   }
 
   trial = error.found(state.trials.get(id))
-  readers = readers_in(state, id).map(reader => credits_of(state, id, reader))
-  tally = outcome.tally(readers)
+  Totals { tally, reactions, silent } = totals_in(state, id)
   Report {
     trial: trials.view(state, id, trial),
-    reactions: Credits {
-      current: readers.sum(it => it.current),
-      proposed: readers.sum(it => it.proposed),
-    },
-    readers: readers.size,
+    reactions,
+    readers: tally.wins + tally.losses + tally.ties,
     wins: tally.wins,
     losses: tally.losses,
     ties: tally.ties,
-    ties_without_reactions: readers.count(it => it.current == 0 and it.proposed == 0),
+    ties_without_reactions: silent,
     p_value: tally.p_value(),
     preference: tally.preference(),
     leader: tally.leader(),
