@@ -4,11 +4,12 @@
 Usage: slow/full_server.py PROGRAM [large]. It has 3,000 readers in 48 MB, or with `large`, 50,000
 in 256 MB. test/full_server.py runs a shorter version.
 """
+import hashlib
 import itertools
 import sys
 import tempfile
 
-from built_server import call, each, join, manager, open_page, running, status_of
+from built_server import PASSWORD, call, each, join, manager, open_page, running, status_of
 
 LATECOMERS = 600
 
@@ -20,9 +21,9 @@ class Scene:
         self.boss, bo = manager(), join("bo")
         self.posts = [call("post", bo, "POST", "/posts", {"text": f"{n}"})["id"] for n in range(50)]
         new = {"proposed": "newest", "percent": percent}
-        self.trial = "/trials/" + call("manage", self.boss, "POST", "/trials", new)["id"]
+        self.trial = call("manage", self.boss, "POST", "/trials", new)["id"]
 
-        members = each(range(readers + LATECOMERS), self.add_member)
+        self.ids, members = zip(*each(range(readers + LATECOMERS), self.add_member))
         self.readers, self.latecomers = members[:readers], members[readers:]
         self.pages = each(self.readers, lambda token: open_page("page", token, "size=50")["id"])
         self.reactions = self.react_until_full()
@@ -30,9 +31,11 @@ class Scene:
 
     @staticmethod
     def add_member(number):
-        token = join(f"m{number}", f"127.0.1.{1 + number // 500}")  # Each address has a limit.
-        assert status_of(token, "PUT", "/following/bo") == 204
-        return token
+        login = {"name": f"m{number}", "password": PASSWORD}
+        address = f"127.0.1.{1 + number // 500}"  # Each has a limit.
+        member = call("join", None, "POST", "/join", login, [200], address)
+        assert status_of(member["token"], "PUT", "/following/bo") == 204
+        return member["id"], member["token"]
 
     def react_until_full(self):
         turns = itertools.product(self.posts, zip(self.readers, self.pages))
@@ -44,12 +47,17 @@ class Scene:
         raise AssertionError("memory isn't full")
 
     def counts(self):
-        report = call("report", self.boss, "GET", f"{self.trial}/report", expect=[200])
+        report = call("report", self.boss, "GET", f"/trials/{self.trial}/report", expect=[200])
         del report["trial"]
         return report
 
+    def serve_latecomers(self):
+        for token in self.latecomers:
+            page = open_page("page", token, "")
+            assert [post["id"] for post in page["posts"]] == self.posts[::-1][:20]
+
     def end_trial(self):
-        call("manage", self.boss, "POST", f"{self.trial}/end", expect=[200])
+        call("manage", self.boss, "POST", f"/trials/{self.trial}/end", expect=[200])
 
 
 def everyone_in_the_trial(program, memory, readers):
@@ -59,6 +67,8 @@ def everyone_in_the_trial(program, memory, readers):
             counts = scene.counts()
             assert counts["readers"] == readers
             assert sum(counts["reactions"].values()) == scene.reactions
+            scene.serve_latecomers()
+            counts = scene.counts()
             scene.end_trial()
             assert scene.counts() == counts
 
@@ -66,6 +76,22 @@ def everyone_in_the_trial(program, memory, readers):
             assert scene.counts() == counts
 
 
+def half_in_the_trial(program, memory, readers):
+    def is_in(member):
+        digest = hashlib.sha256(f"{scene.trial}/{member}".encode()).digest()
+        return int.from_bytes(digest[:4], "big") % 100 < 50
+
+    with tempfile.TemporaryDirectory() as folder:
+        with running(program, folder, STET_MEMORY=memory):
+            scene = Scene(50, readers)
+            scene.serve_latecomers()
+
+        with running(program, folder, STET_MEMORY="1G" if memory == "256M" else "256M"):
+            scene.serve_latecomers()
+            assert scene.counts()["readers"] == sum(map(is_in, scene.ids))
+
+
 if __name__ == "__main__":
     size = ("256M", 50_000) if sys.argv[2:] == ["large"] else ("48M", 3_000)
     everyone_in_the_trial(sys.argv[1], *size)
+    half_in_the_trial(sys.argv[1], *size)

@@ -1,0 +1,29 @@
+// What still works when memory is full. test/full_server.py fills a real server's.
+import runtime
+import server/scenarios
+import ./scenes { open_page, react_to_text, report_of, texts_on, Town, with_server }
+
+with scenarios
+
+test "a reader whom there's no room to count gets a plain page, and blended ones later" {
+  with_server(() => {
+    town = Town()
+    (counted, late) = (town.add_reader("counted"), town.add_reader("late"))
+    trial = town.try_close(100)
+    _ = open_page(counted)
+
+    runtime.simulate_memory_shortage(true)
+    plain = open_page(late)
+    expect texts_on(plain) == ["new 2", "new 1", "close 2", "close 1"]
+    expect texts_on(open_page(counted, "size=2")).sorted() == ["close 2", "new 2"]
+    expect report_of(town, trial).int_at("readers") == 1
+
+    runtime.simulate_memory_shortage(false)
+    expect react_to_text(late, plain, "new 1").status() == 204
+    expect report_of(town, trial).int_at("readers") == 1
+    expect report_of(town, trial).json_at("reactions") == `{"current":0,"proposed":0}`
+
+    expect texts_on(open_page(late, "size=2")).sorted() == ["close 2", "new 2"]
+    expect report_of(town, trial).int_at("readers") == 2
+  })
+}
