@@ -27,3 +27,32 @@ test "a reader whom there's no room to count gets a plain page, and blended ones
     expect report_of(town, trial).int_at("readers") == 2
   })
 }
+
+type Step = fill | make_room | read(Reader) | restart
+type Reader = Int where 0 <= it < 3
+
+// On a blended page of two, each ranking has one pick. A plain one has just the newest.
+test "every reader gets a page, and is counted just if one was blended" (steps: List<Step>) {
+  with_server(() => {
+    town = Town()
+    readers = List.filled_by(3, i => town.add_reader("reader{i}"))
+    trial = town.try_close(100)
+    var is_full = false, counted = Set<Int>()
+    for step in steps.first_items(12) {
+      match step {
+        :fill | :make_room => {
+          is_full = step is :fill
+          runtime.simulate_memory_shortage(is_full)
+        }
+        :restart => scenarios.start([])
+        :read(who) => {
+          if not is_full { counted.add(who) }
+          expected = if counted.has(who) { "close 2, new 2" } else { "new 1, new 2" }
+          expect texts_on(open_page(readers[who], "size=2")).sorted().join(", ") == expected
+        }
+      }
+
+      expect report_of(town, trial).int_at("readers") == counted.size
+    }
+  })
+}

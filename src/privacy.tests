@@ -1,5 +1,6 @@
 // `two_worlds` plays a scene with a secret and without it. The outsiders then try every route,
 // including any that's added later, and have to get the same bytes in both.
+import runtime
 import server/scenarios { TestClient, anonymous, wait }
 import server/two_worlds
 import ./scenes {
@@ -45,6 +46,21 @@ test "a reader can't tell that they're in a trial" {
     page = open_page(ann, "size=2")
     expect react(ann, page, posts[3]).status() == 204
     _ = open_page(ann, "after={page.text_at("id")}")
+  })
+}
+
+// Ann has had a page by the time that memory is full, and cy hasn't.
+test "a reader can't tell that they're in a trial when memory is full" {
+  set_time_limit(5m)
+  two_worlds.run(with_server, worlds => {
+    (boss, ann, bo, cy) = (manager(), sign_up("ann"), sign_up("bo"), sign_up("cy"))
+    for reader in [ann, cy] { follow(reader, bo) }
+    post = publish(bo, "one")
+    _ = worlds.secretly(owner: boss, outsiders: [ann, cy], () => begin_trial(boss, "newest", 100))
+    _ = open_page(ann)
+
+    runtime.simulate_memory_shortage(true)
+    for reader in [ann, cy] { _ = react(reader, open_page(reader), post) }
   })
 }
 
