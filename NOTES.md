@@ -57,7 +57,8 @@ None.
 - A page is kept for 7 days. After that, reading it, reacting on it or scrolling on from it gets 404.
   Credits and reports are kept for good.
 - A scroll has at most 501 pages, and can't go on once its first page has expired.
-- Each trial draws its own sample of readers. They're in its report once it has served them a post.
+- Each trial draws its own sample of readers. They're in its report once it has served them a post
+  on a blended page.
 - A reader who reacted to nothing is a tie, and the report says how many of its ties are those.
 - A ranking never changes, its name is never reused, and one of its weights has to be above 0.
 - The current ranking can't be changed while a trial runs or awaits its verdict, and ending a trial

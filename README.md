@@ -170,10 +170,13 @@ figures are for one kind at a time, measured by `slow/capacity.py` beside a few 
 Rankings, trials, further sessions and a row for each reader in each trial are in memory too.
 
 Once it's full, posting, following and reacting get 507, so a running trial loses those reactions,
-and joining gets 503. A reader's first page in a trial can get 507 too. Other pages, reports,
-unfollowing and ending a trial still work, and a plan still finishes. Logging in worked on a server
-full of posts, follows or reactions, but it needs memory for a hash, as joining does.
-Restart with a higher `STET_MEMORY` to make room.
+and joining gets 503. Pages, reports, unfollowing and ending a trial still work, and a plan still
+finishes. Logging in worked on a server full of posts, follows or reactions, but it needs memory for
+a hash, as joining does. Restart with a higher `STET_MEMORY` to make room.
+
+A trial's reader whom there's no room to count gets the current ranking's plain page, which earns no
+credit and doesn't put them in the report. They're still in the trial, and get blended pages once
+there's room. Readers who are counted already keep getting blended pages.
 
 The first start on data from a build that kept posts in memory moves them to disk, and needs no more
 memory than that build had. For a full 256 MB it took 2 s with the longest posts, and 10 s with the
@@ -223,8 +226,10 @@ is short, and new posts can push out one that was passed over.
 
 **Trials**
 - Proved: a trial's share never shrinks, a reader who is in at one share is in at every wider one,
-  and everyone whom a trial has counted is still within its share. A page is marked as a trial's
-  just when that trial is running and its reader is in it.
+  and everyone whom a trial has counted is still within its share.
+- Proved: a page is only marked as a trial's when that trial is running and its reader is in it. It
+  always is then, unless they aren't counted yet and there's no room. Whether there's room is only
+  tested.
 - Only tested: that a share of n percent has about that many readers, and that a manager's valid
   request to start, widen or end a trial is carried out.
 
@@ -275,8 +280,7 @@ is short, and new posts can push out one that was passed over.
   so for nobody else.
 - Not hidden: the posts' order, and how long a reply takes. A reader who opens several pages and
   sees them shuffled can guess that they're in a trial. While `newest` is current, one post that's
-  above a newer one shows it, and shows that the proposed ranking picked it. When memory is full,
-  a 507 for a new page can also show that a reader is in a trial.
+  above a newer one shows it, and shows that the proposed ranking picked it.
 
 Checked on every change, at run time: one trial at a time runs or awaits its verdict, it's against
 the current ranking, a page isn't removed early, only the first manager appoints or dismisses, and

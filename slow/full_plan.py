@@ -9,7 +9,7 @@ import tempfile
 import time
 from datetime import datetime
 
-from built_server import call, each, join, manager, print_times, running, send
+from built_server import call, each, join, manager, open_page, print_times, running
 
 MEMORY, READERS = "48M", 500
 STEPS = [{"at": 120 + 3 * n, "percent": 91 + n} for n in range(10)]
@@ -22,11 +22,8 @@ def seconds(text):
 
 def react_until_full(token):
     """Reacts to all that the reader is shown, but for cy's newest. Returns whether one got 507."""
-    for earlier in range(10):
-        status, page = send("page", token, "POST", "/pages?size=50")
-        if (status, earlier) == (507, 0):  # Their first page adds them to the trial's readers.
-            return True
-        assert status == 201, page
+    for _ in range(10):
+        page = open_page("page", token, "size=50")
         for post in page["posts"]:
             if post["text"] != "newest":
                 path = f"/pages/{page['id']}/reactions/{post['id']}"

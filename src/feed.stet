@@ -13,6 +13,7 @@ import ./draft { Limit, Side }
 import ./enrollment
 import ./posts { PostView }
 import ./ranking { Candidate }
+import ./room
 import ./schedule
 import ./state { database, MemberId, Page, PageId, PostId, State, Trial, TrialId }
 
@@ -78,14 +79,15 @@ fn serve(caller: SignedIn<Text>, request: Request, wanted: Wanted) -> Response {
     }
   }
 
+  has_memory = room.has_spare_memory()
   kept = database.write(request, caller, (state, tx) => {
     // The receipt is for the page that this change saved, as it was asked for.
     claim if succeeds {
-      last add_page(_, _, asked) returned id and asked == wanted and is_receipt_for(result, id)
+      last add_page(_, _, asked, _) returned id and asked == wanted and is_receipt_for(result, id)
     }
 
     schedule.catch_up(edit state, edit tx)
-    Created(Receipt { id: add_page(edit state, edit tx, wanted) }).respond()
+    Created(Receipt { id: add_page(edit state, edit tx, wanted, has_memory) }).respond()
   })
 
   receipt = json.decode<Receipt>(kept.bytes() else panic("a receipt has no secret"))
@@ -118,9 +120,9 @@ fn reply_with_new(
   Created(view_saved(state, everyone, viewer, id)).respond()
 }
 
-fn add_page(edit state: State, edit tx: Tx, wanted: Wanted) -> PageId {
+fn add_page(edit state: State, edit tx: Tx, wanted: Wanted, has_room: Bool) -> PageId {
   // The page is composed as it was asked for, from all that's on offer, with coins tossed for it.
-  claim before compose(_, _, asked, offered, coins) {
+  claim before compose(_, _, asked, offered, coins, _) {
     asked == wanted
       and last on_offer returned found
       and found == offered
@@ -137,7 +139,7 @@ fn add_page(edit state: State, edit tx: Tx, wanted: Wanted) -> PageId {
 
   id = tx.new_id()
   offered = on_offer(state, tx, wanted.after)
-  page = compose(state, tx, wanted, offered, draft.toss_coins(wanted.size))
+  page = compose(state, tx, wanted, offered, draft.toss_coins(wanted.size), has_room)
   state.pages.insert((tx.user_id, id), Private(tx.user_id, page))
   if page.trial is some(trial) and not page.lineup.picks.is_empty() {
     key = (trial, tx.user_id)
@@ -174,9 +176,22 @@ spec fn picks_in_order(page: Page, side: Side, order: [Text], limit: Limit) -> B
   }
 }
 
-fn compose(state: State, tx: Tx, wanted: Wanted, offered: [Candidate], coins: [Side]) -> Page {
+fn compose(
+  state: State,
+  tx: Tx,
+  wanted: Wanted,
+  offered: [Candidate],
+  coins: [Side],
+  has_room: Bool,
+) -> Page {
   spec asked = limit_for(wanted, offered)
   spec by_current = state.ranking(state.current_ranking).order(offered)
+
+  // A reader in the running trial gets a blended page, unless there's no room to count them.
+  claim if state.running_trial() is some((id, trial))
+      and enrollment.includes(id, trial.percent, tx.user_id) {
+    (result.trial == id) == (has_room or state.participants.has((id, tx.user_id)))
+  }
 
   // Each side picks by its own ranking. Outside a trial, both pick by the current one.
   claim picks_in_order(result, :current, by_current, asked)
@@ -209,7 +224,7 @@ fn compose(state: State, tx: Tx, wanted: Wanted, offered: [Candidate], coins: [S
   }
 
   current = state.ranking(state.current_ranking).order(offered)
-  enrolled = trial_for(state, tx.user_id)
+  enrolled = trial_for(state, tx.user_id, has_room)
 
   // Outside a trial the current ranking takes both sides' turns, so the page is in its order.
   proposed = if enrolled is some((_, trial)) {
@@ -226,9 +241,10 @@ fn compose(state: State, tx: Tx, wanted: Wanted, offered: [Candidate], coins: [S
   }
 }
 
-// Returns the running trial, if the reader is in it.
-fn trial_for(state: State, reader: MemberId) -> (TrialId, Trial)? {
+// Returns the running trial, if the reader is in it, and is counted or there's room to count them.
+fn trial_for(state: State, reader: MemberId, has_room: Bool) -> (TrialId, Trial)? {
   (id, trial) = try state.running_trial()
+  if not has_room and not state.participants.has((id, reader)) { return none }
   if enrollment.includes(id, trial.percent, reader) { (id, trial) } else { none }
 }
 

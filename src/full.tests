@@ -1,7 +1,7 @@
 // What still works when memory is full. test/full_server.py fills a real server's.
 import runtime
 import server/scenarios
-import ./scenes { open_page, react_to_text, report_of, texts_on, Town, with_server }
+import ./scenes { manager, open_page, react_to_text, report_of, texts_on, Town, with_server }
 
 with scenarios
 
@@ -54,5 +54,14 @@ test "every reader gets a page, and is counted just if one was blended" (steps: 
 
       expect report_of(town, trial).int_at("readers") == counted.size
     }
+  })
+}
+
+test "a first manager's password can be changed on a full server" {
+  with_server(() => {
+    boss = manager()
+    runtime.simulate_memory_shortage(true)
+    scenarios.start(["MANAGER_NAME=boss", "MANAGER_PASSWORD=another long password"])
+    expect boss.get("/managers").status() == 401
   })
 }

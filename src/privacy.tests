@@ -49,16 +49,24 @@ test "a reader can't tell that they're in a trial" {
   })
 }
 
+// A shortage would otherwise last into the second world's first start.
+fn with_empty_server(scene: fn()) {
+  runtime.simulate_memory_shortage(false)
+  with_server(scene)
+}
+
 // Ann has had a page by the time that memory is full, and cy hasn't.
 test "a reader can't tell that they're in a trial when memory is full" {
   set_time_limit(5m)
-  two_worlds.run(with_server, worlds => {
+  two_worlds.run(with_empty_server, worlds => {
     (boss, ann, bo, cy) = (manager(), sign_up("ann"), sign_up("bo"), sign_up("cy"))
     for reader in [ann, cy] { follow(reader, bo) }
     post = publish(bo, "one")
     _ = worlds.secretly(owner: boss, outsiders: [ann, cy], () => begin_trial(boss, "newest", 100))
     _ = open_page(ann)
 
+    // A 507 has the number of its request, which the one that began the trial would shift.
+    scenarios.start([])
     runtime.simulate_memory_shortage(true)
     for reader in [ann, cy] { _ = react(reader, open_page(reader), post) }
   })

@@ -204,7 +204,7 @@ test "a reader who is served blended posts is in the trial's report" {
   expect allows(before, "ann", state => state.pages.put(("ann", "1"), anns_page(trial: "t")))
 }
 
-test "a page is blended just when its reader is in the running trial" {
+test "a page is only blended for a reader in the running trial, and always once they're counted" {
   // Ann's bucket in the trial "t" is 41.
   cases = [
     (Trial { ..hot_trial, percent: 42 }, true),
@@ -220,6 +220,15 @@ test "a page is blended just when its reader is in the running trial" {
         == (is_blended == is_in)
     }
   }
+}
+
+test "a plain page doesn't put its reader in the trial's report" {
+  before = with_trial(Trial { ..hot_trial, percent: 100 })
+  expect allows(before, "ann", state => state.pages.put(("ann", "1"), anns_page()))
+  expect not allows(before, "ann", state => {
+    state.pages.put(("ann", "1"), anns_page())
+    state.participants.put(("t", "ann"), Moment.epoch())
+  })
 }
 
 fn reaction_on(page: PageId, credit: Credit? = none) -> Reaction {

@@ -67,7 +67,7 @@ pub State is saved_state.Stored {
     proved require kept_pages
 
     kept_enrolled = tx.keeps_rule(
-      "a page is blended just when its reader is in the running trial",
+      "a page is only blended for a reader in the running trial, and always once they're counted",
       pages_follow_enrollment(before, after),
     )
     proved require kept_enrolled
@@ -341,8 +341,8 @@ fn pages_follow_enrollment(before: State, after: State) -> Bool {
   after.pages.all_changes(before.pages, ((reader, _), _, new_page) => {
     page = inspect(new_page else return true)
     (id, trial) = after.running_trial() else return page.trial is none
-    is_enrolled = enrollment.includes(id, trial.percent, reader)
-    if is_enrolled { page.trial == id } else { page.trial is none }
+    if not enrollment.includes(id, trial.percent, reader) { return page.trial is none }
+    page.trial == id or (page.trial is none and not after.participants.has((id, reader)))
   })
 }
 
