@@ -2,12 +2,14 @@
 """Fills the server's memory with a trial's reactions, and checks what has to work then.
 
 Usage: slow/full_server.py PROGRAM [large]. It has 3,000 readers in 48 MB, or with `large`, 50,000
-in 256 MB. test/full_server.py runs a shorter version.
+in 256 MB. That takes 6 minutes, or 15. test/full_server.py runs a shorter version.
 """
 import hashlib
 import itertools
 import sys
 import tempfile
+import time
+from collections import Counter
 
 from built_server import PASSWORD, call, each, join, manager, open_page, running, status_of
 
@@ -56,11 +58,32 @@ class Scene:
             page = open_page("page", token, "")
             assert [post["id"] for post in page["posts"]] == self.posts[::-1][:20]
 
+    def keep_busy(self, seconds):
+        """Four clients ask for the readers' pages in turn, and then all is quiet for 10 s."""
+        readers, began = itertools.cycle(self.readers), time.monotonic()
+
+        def ask(_):
+            seen = Counter()
+            while (now := time.monotonic() - began) < seconds:
+                seen[int(now) // 10, status_of(next(readers), "POST", "/pages")] += 1
+            return seen
+
+        seen = sum(each(range(4), ask), Counter())
+        served = sum(count for (_, status), count in seen.items() if status == 201)
+        print(f"{served} of {seen.total()} pages served")
+        assert {status for _, status in seen} <= {201, 503, 507}
+        assert all(seen[period, 201] for period in range(seconds // 10))
+        time.sleep(10)
+
+        open_page("page", self.readers[0], "")
+        call("read", self.readers[0], "GET", f"/pages/{self.pages[0]}", expect=[200])
+        call("unfollow", self.readers[0], "DELETE", "/following/bo", expect=[204])
+
     def end_trial(self):
         call("manage", self.boss, "POST", f"/trials/{self.trial}/end", expect=[200])
 
 
-def everyone_in_the_trial(program, memory, readers):
+def everyone_in_the_trial(program, memory, readers, seconds):
     with tempfile.TemporaryDirectory() as folder:
         with running(program, folder, STET_MEMORY=memory):
             scene = Scene(100, readers)
@@ -69,6 +92,8 @@ def everyone_in_the_trial(program, memory, readers):
             assert sum(counts["reactions"].values()) == scene.reactions
             scene.serve_latecomers()
             counts = scene.counts()
+            scene.keep_busy(seconds)
+            assert scene.counts() == counts
             scene.end_trial()
             assert scene.counts() == counts
 
@@ -76,7 +101,7 @@ def everyone_in_the_trial(program, memory, readers):
             assert scene.counts() == counts
 
 
-def half_in_the_trial(program, memory, readers):
+def half_in_the_trial(program, memory, readers, seconds):
     def is_in(member):
         digest = hashlib.sha256(f"{scene.trial}/{member}".encode()).digest()
         return int.from_bytes(digest[:4], "big") % 100 < 50
@@ -85,6 +110,8 @@ def half_in_the_trial(program, memory, readers):
         with running(program, folder, STET_MEMORY=memory):
             scene = Scene(50, readers)
             scene.serve_latecomers()
+            scene.keep_busy(seconds)
+            scene.counts()
 
         with running(program, folder, STET_MEMORY="1G" if memory == "256M" else "256M"):
             scene.serve_latecomers()
@@ -93,5 +120,5 @@ def half_in_the_trial(program, memory, readers):
 
 if __name__ == "__main__":
     size = ("256M", 50_000) if sys.argv[2:] == ["large"] else ("48M", 3_000)
-    everyone_in_the_trial(sys.argv[1], *size)
-    half_in_the_trial(sys.argv[1], *size)
+    everyone_in_the_trial(sys.argv[1], *size, seconds=120)
+    half_in_the_trial(sys.argv[1], *size, seconds=120)
