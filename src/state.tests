@@ -241,6 +241,25 @@ fn with_anns_pages() -> State {
   state
 }
 
+test "nobody adds to memory once the rows have had their share of it" {
+  var before = with_anns_pages()
+  before.follows.put(("ann", "bo"), Moment.epoch())
+  (spare, kind) = (each(0, 1), each(0..5))
+  before.room.bytes = Size(before.bytes_in_rows() + spare)
+  is_allowed = allows(before, "ann", state => match kind {
+    0 => state.room.members += 1
+    1 => state.put_post("p", post_by("ann"))
+    2 => state.follows.put(("ann", "cy"), Moment.epoch())
+    3 => state.participants.put(("t", "ann"), Moment.epoch())
+    else => state.reactions.put(("ann", "p"), reaction_on("1"))
+  })
+
+  expect is_allowed == (spare == 1)
+  expect allows(before, "ann", state => state.pages.put(("ann", "3"), anns_page()))
+  expect allows(before, "ann", state => state.follows.remove(("ann", "bo")))
+  expect not allows(before, "ann", state => state.room.bytes = none)
+}
+
 test "a reaction is added by its reader, and never changes" {
   var before = with_anns_pages()
   expect allows(before, "ann", state => state.reactions.put(("ann", "p"), reaction_on("1")))

@@ -7,7 +7,8 @@ pub State is saved_state.Stored {
   // This runs after every change, whichever route or job made it. If a rule is broken, nothing is
   // saved. The rules that have a `proved require` are also proved of every route and job.
   fn rules(before: State, after: State, edit tx: Tx) {
-    // A new table won't compile until it's listed here.
+    // A new table won't compile until it's listed here. If members can add to it, and it's in
+    // memory, it belongs in `bytes_in_rows` too.
     State {
       posts,
       timelines: _,
@@ -20,6 +21,7 @@ pub State is saved_state.Stored {
       pages,
       reactions: _,
       first_passwords: _,
+      room: _,
     } = after
 
     kept_posts = tx.keeps_rule(
@@ -134,6 +136,15 @@ pub State is saved_state.Stored {
       after.reactions.all_changes(before.reactions, (_, _, _) => not owes_verdict(after, tx.now)),
     )
     proved require kept_cutoff
+
+    // A start has to take the rows that are there, whatever room it has.
+    kept_room = tx.keeps_rule(
+      "nobody adds to memory once the rows have had their share of it",
+      tx.user_id == ""
+        or (after.room.bytes == before.room.bytes
+          and (before.has_room() or after.bytes_in_rows() <= before.bytes_in_rows())),
+    )
+    proved require kept_room
 
     // Otherwise a manager could appoint a second account, which would outlast their dismissal.
     tx.guard_rule(
