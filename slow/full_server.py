@@ -48,6 +48,16 @@ class Scene:
                 return saved
         raise AssertionError("memory isn't full")
 
+    def check_is_full(self):
+        """Nothing can be added, and saying again what's saved already still works."""
+        token, page = self.readers[1], self.pages[1]
+        assert status_of(token, "POST", "/posts", '{"text":"a"}') == 507
+        assert status_of(token, "PUT", "/following/boss") == 507
+        assert status_of(token, "PUT", f"/pages/{page}/reactions/{self.posts[-1]}") == 507
+        call("join", None, "POST", "/join", {"name": "late", "password": PASSWORD}, [503])
+        assert status_of(token, "PUT", "/following/bo") == 204
+        assert status_of(token, "PUT", f"/pages/{page}/reactions/{self.posts[0]}") == 204
+
     def counts(self):
         report = call("report", self.boss, "GET", f"/trials/{self.trial}/report", expect=[200])
         del report["trial"]
@@ -87,6 +97,7 @@ def everyone_in_the_trial(program, memory, readers, seconds):
     with tempfile.TemporaryDirectory() as folder:
         with running(program, folder, STET_MEMORY=memory):
             scene = Scene(100, readers)
+            scene.check_is_full()
             counts = scene.counts()
             assert counts["readers"] == readers
             assert sum(counts["reactions"].values()) == scene.reactions
@@ -99,6 +110,8 @@ def everyone_in_the_trial(program, memory, readers, seconds):
 
         with running(program, folder, STET_MEMORY=memory):
             assert scene.counts() == counts
+            status_of(scene.readers[0], "PUT", "/following/bo")  # Takes any room that unfollowing made.
+            scene.check_is_full()
 
 
 def half_in_the_trial(program, memory, readers, seconds):

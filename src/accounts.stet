@@ -3,9 +3,11 @@ import error
 import json { Json }
 import server/http { Anyone, NoLimit, Request, Response, SignedIn, Staff }
 import server/members { Member }
+import server/saved_state { Draft }
 import server/store
 import server/verbs { HasRole, Verbs }
 import ./paging { Listing }
+import ./room
 import ./schedule
 import ./state { database, first_manager_role, manager_role, MemberId }
 
@@ -35,7 +37,12 @@ pub fn name_of(everyone: members.Members, id: MemberId) -> Text {
 
 // server/members limits the rate of these two itself.
 fn join(_: Anyone<NoLimit>, request: Request) -> Response {
-  members.sign_up_by_name(request, database)
+  login = members.login_in(request, "name")
+  members.sign_up_and_log_in(request, login, database, (Draft { state, .. }, member) => {
+    room.check(state, 503)
+    state.room.members += 1
+    member.to_member().to_response()
+  })
 }
 
 fn log_in(_: Anyone<NoLimit>, request: Request) -> Response {

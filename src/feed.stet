@@ -120,7 +120,7 @@ fn reply_with_new(
   Created(view_saved(state, everyone, viewer, id)).respond()
 }
 
-fn add_page(edit state: State, edit tx: Tx, wanted: Wanted, has_room: Bool) -> PageId {
+fn add_page(edit state: State, edit tx: Tx, wanted: Wanted, has_memory: Bool) -> PageId {
   // The page is composed as it was asked for, from all that's on offer, with coins tossed for it.
   claim before compose(_, _, asked, offered, coins, _) {
     asked == wanted
@@ -138,6 +138,7 @@ fn add_page(edit state: State, edit tx: Tx, wanted: Wanted, has_room: Bool) -> P
   claim if succeeds and (old state).counts_every_credit() { state.counts_every_credit() }
 
   id = tx.new_id()
+  has_room = has_memory and state.has_room()
   offered = on_offer(state, tx, wanted.after)
   page = compose(state, tx, wanted, offered, draft.toss_coins(wanted.size), has_room)
   state.pages.insert((tx.user_id, id), Private(tx.user_id, page))

@@ -5,6 +5,7 @@ import server/http { Request, Response, SignedIn }
 import server/verbs { Verbs }
 import ./accounts
 import ./paging { Listing }
+import ./room
 import ./state { database }
 
 pub fn add_routes(edit router: http.Router<Text>) {
@@ -34,7 +35,11 @@ fn follow(caller: SignedIn<Text>, request: Request, name: Str) -> Response {
     if author == tx.user_id { fail error.bad_request("you can't follow yourself") }
 
     key = (tx.user_id, author)
-    if not state.follows.has(key) { state.follows.insert(key, tx.now) }
+    if not state.follows.has(key) {
+      room.check(state)
+      state.follows.insert(key, tx.now)
+    }
+
     http.empty(204)
   })
 }

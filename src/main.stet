@@ -22,6 +22,7 @@ import ./privacy
 import ./rankings
 import ./reactions
 import ./reports
+import ./room
 import ./schedule
 import ./state { database, manager_role }
 import ./trials
@@ -69,6 +70,7 @@ fn main() {
   with saved_state.Store = saved_state_disk.open(database) {
     posts.complete_timelines()
     first_manager.set_up()
+    room.measure()
 
     // Up to four cores serve requests. They share what's provided above, and each has its own
     // copy of anything that's created inside this call.

@@ -6,6 +6,7 @@ import server/rules
 import server/verbs { Verbs }
 import ./accounts
 import ./paging { Listing }
+import ./room
 import ./state { database, MemberId, Post, PostId, PostText, State }
 
 pub fn add_routes(edit router: http.Router<Text>) {
@@ -36,6 +37,7 @@ data NewPost is Json { text: PostText }
 
 fn create(caller: SignedIn<Text>, request: Request, new: NewPost) -> Response {
   database.write(request, caller, (state, tx) => {
+    room.check(state)
     id = tx.new_id()
     state.posts.insert(id, Post { author: tx.user_id, text: new.text, posted_at: tx.now })
     state.timelines.insert((tx.user_id, id), tx.now)

@@ -6,6 +6,7 @@ import server/saved_state { Tx }
 import server/verbs { Verbs }
 import ./access
 import ./draft { Side }
+import ./room
 import ./schedule
 import ./state {
   Credit, database, MemberId, PageId, PostId, Reaction, State, votes_follow_reactions,
@@ -24,9 +25,13 @@ fn add(caller: SignedIn<Text>, request: Request, id: Str, post: Str) -> Response
 }
 
 fn save(edit state: State, tx: Tx, id: PageId, post: PostId) {
-  // A member can react to any post on an unexpired page of their own, and to nothing else.
+  // A member can react to any post on an unexpired page of their own, and to nothing else. Only a
+  // new reaction needs room.
   spec named = (old state).unexpired_page(tx.user_id, id, tx.now)
-  claim succeeds == (named is some(served) and draft.is_taken(served.lineup.picks, post))
+  claim succeeds
+    == (named is some(served)
+      and draft.is_taken(served.lineup.picks, post)
+      and ((old state).has_room() or (old state).reactions.has((tx.user_id, post))))
 
   // Their first reaction to a post is saved with the page that they named, which by the rules
   // decides its credit. Another changes nothing, whichever page it names.
@@ -44,6 +49,7 @@ fn save(edit state: State, tx: Tx, id: PageId, post: PostId) {
 
   key = (tx.user_id, post)
   if not state.reactions.has(key) {
+    room.check(state)
     insert(edit state, tx.user_id, post, Reaction {
       author: state.post(post).author,
       page: id,

@@ -171,7 +171,7 @@ pub fn State.bytes_in_rows(self) -> i128 {
     + 60 * i128(@timelines.size())
     + 50 * i128(@follows.size())
     + 100 * i128(@participants.size())
-    + 480 * i128(@reactions.size())
+    + 500 * i128(@reactions.size())
 }
 
 pub fn State.has_room(self) -> Bool { @bytes_in_rows() < (@room.bytes else return true) }
