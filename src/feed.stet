@@ -79,6 +79,7 @@ fn serve(caller: SignedIn<Text>, request: Request, wanted: Wanted) -> Response {
     }
   }
 
+  room.pace_page()
   has_memory = room.has_spare_memory()
   kept = database.write(request, caller, (state, tx) => {
     // The receipt is for the page that this change saved, as it was asked for.

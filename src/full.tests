@@ -1,5 +1,6 @@
 // What still works when memory is full. test/full_server.py fills a real server's.
 import runtime
+import tasks
 import server/scenarios
 import ./scenes { manager, open_page, react_to_text, report_of, texts_on, Town, with_server }
 
@@ -63,5 +64,29 @@ test "a first manager's password can be changed on a full server" {
     runtime.simulate_memory_shortage(true)
     scenarios.start(["MANAGER_NAME=boss", "MANAGER_PASSWORD=another long password"])
     expect boss.get("/managers").status() == 401
+  })
+}
+
+test "pages that outrun a full server are slowed, and all is well soon after they stop" {
+  with_server(() => {
+    town = Town()
+    ann = town.add_reader("ann")
+    trial = town.try_close(100)
+    page = open_page(ann)
+    runtime.simulate_memory_shortage(true)
+
+    began = Clock.now()
+    statuses = tasks.map_index(8, _ => List.filled_by(30, _ => ann.post("/pages", "").status()))
+    (served, seconds) =
+      (statuses.sum(it => it.count(s => s == 201)), (Clock.now() - began).seconds())
+    expect statuses.all(it => it.all(s => s is 201 | 503))
+    expect seconds >= 10 and 60 + seconds - 2 <= served <= 60 + seconds + 1
+
+    scenarios.wait(10s)
+    for _ in 0..100 { _ = open_page(ann) }
+    expect ann.get("/pages/{page.text_at("id")}").status() == 200
+    expect ann.delete("/following/friend").status() == 204
+    expect report_of(town, trial).int_at("readers") == 1
+    expect town.boss.post("/trials/{trial}/end", "").status() == 200
   })
 }

@@ -2,8 +2,10 @@
 // but pages then fill the disk tables' caches, which never shrink, and every request is refused.
 import error
 import runtime
+import tasks
 import server/config
 import server/members
+import server/rate
 import server/rules
 import ./state { database, Room, State }
 
@@ -48,3 +50,29 @@ pub fn check(state: State, status: u16 = 507) {
 pub fn has_spare_memory() -> Bool {
   config.has_memory_for_growth(runtime.read(:code_memory) else 0)
 }
+
+// Each saved page takes a few bytes of memory until it expires, so enough of them would outgrow any
+// share. When memory is tight they go at this pace, at which a week's worth is a megabyte or two.
+// Stopping them altogether wouldn't do, since it takes more rows to get the unwritten ones written.
+const tight_pace = rate.Rate { name: "pages when memory is tight", n: 1, per: 1s, burst: 60 }
+
+// Call it before saving a page. It waits up to two seconds, which is enough for a lone reader's
+// turn, and for the store to write a file and free its rows.
+pub fn pace_page() {
+  for _ in 0..40 {
+    if not is_tight() or rate.spend(tight_pace, "", 1) { return }
+    _ = tasks.sleep(50ms)
+  }
+
+  fail error.new_with_cause(503, "pages are coming too fast for the memory that's left", :no_memory)
+}
+
+// The store refuses logins from 77%, and pages from 84% less the program's code. Some way past
+// that, the server can't take requests.
+fn is_tight() -> Bool {
+  limit = runtime.read(:memory_limit) else return false
+  used = runtime.read(:memory_long_lived) else return false
+  used > min(limit / 100 * 76, limit / 100 * 84 - largest_code)
+}
+
+const largest_code = 7_500 << 10
