@@ -88,6 +88,7 @@ fn serve(caller: SignedIn<Text>, request: Request, wanted: Wanted) -> Response {
     }
 
     schedule.catch_up(edit state, edit tx)
+    prove state.is_on_schedule(tx.now)
     Created(Receipt { id: add_page(edit state, edit tx, wanted, has_memory) }).respond()
   })
 
@@ -137,6 +138,9 @@ fn add_page(edit state: State, edit tx: Tx, wanted: Wanted, has_memory: Bool) ->
   }
 
   claim if succeeds and (old state).counts_every_credit() { state.counts_every_credit() }
+  claim if succeeds and (old state).keeps_its_readers() { state.keeps_its_readers() }
+  claim identical(state.trials, old state.trials) and tx.now == old tx.now
+  claim if (old state).is_on_schedule(tx.now) { state.is_on_schedule(tx.now) }
 
   id = tx.new_id()
   has_room = has_memory and state.has_room()

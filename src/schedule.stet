@@ -35,6 +35,8 @@ pub fn catch_up(edit state: State, edit tx: Tx) {
         == if given.adopted { open.proposed } else { old state.current_ranking }
   }
 
+  claim if (old state).keeps_its_readers() { state.keeps_its_readers() }
+
   // It only changes trials and the current ranking.
   claim identical(state, State {
     ..old state,
@@ -61,6 +63,13 @@ pub fn catch_up(edit state: State, edit tx: Tx) {
 }
 
 fn run_until(take trial: Trial, plan: Plan, now: Moment) -> Trial {
+  claim result == Trial { ..old trial, percent: result.percent, ended_at: result.ended_at }
+  claim result.percent >= old trial.percent
+  claim if result.ended_at is none {
+    now < result.time_at(plan.seconds)
+      and plan.steps.all(step => now < result.time_at(step.at) or result.percent >= step.percent)
+  }
+
   if trial.ended_at is not none { return trial }
   for step in plan.steps {
     if trial.time_at(step.at) <= now { trial.percent = max(trial.percent, step.percent) }

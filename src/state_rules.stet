@@ -200,7 +200,7 @@ pub spec fn State.counts_every_credit(self) -> Bool {
 }
 
 // Nobody falls out of a trial: each reader that it has ever counted is within its present share.
-spec fn State.keeps_its_readers(self) -> Bool {
+pub spec fn State.keeps_its_readers(self) -> Bool {
   every id: TrialId {
     every reader: MemberId {
       if @participants.has((id, reader)) {
@@ -209,6 +209,14 @@ spec fn State.keeps_its_readers(self) -> Bool {
       }
     }
   }
+}
+
+// A running trial has taken its plan's steps that are due, and its end is still to come.
+pub spec fn State.is_on_schedule(self, now: Moment) -> Bool {
+  (_, trial) = @running_trial() else return true
+  plan = trial.plan else return true
+  now < trial.time_at(plan.seconds)
+    and plan.steps.all(step => now < trial.time_at(step.at) or trial.percent >= step.percent)
 }
 
 // Unless it was stopped, a planned trial that has ended had its full run. One that adopted its
