@@ -1,7 +1,12 @@
 # Notes
 
 ## Open questions about the spec
-None.
+- Is the lower capacity acceptable? The ticket allows refusing "somewhat sooner", but the disk
+  tables' caches take nearly half of memory once pages are busy, and the library has no setting for
+  them. To keep rule 22, 256 MB now holds a quarter to two fifths of the rows that it did.
+- Should pages be kept for less than 7 days when memory is tight? Each takes a few bytes, so a server
+  can only hold so many. For now none is removed early, and new ones are slowed, to one a second at
+  worst.
 
 ## Rules that must always hold
 1. I never see the same post twice on a page.
@@ -37,6 +42,8 @@ None.
     token works as them.
 21. In a trial, a ranking whose post is passed over keeps its turn, and picks its best post that
     fits.
+22. With memory full, I can still get a page whether or not I'm in a trial, and a manager can still
+    read a report and end a trial. No run of requests for pages makes that take a restart.
 
 ## Other rules that a user would notice
 - Anyone may join, up to 600 an hour from each address.
@@ -53,7 +60,8 @@ None.
   404. Addresses aren't confirmed, so it may be a stranger's.
 - A post can only be reacted to on a page, and not from its author's list of posts.
 - A retry under an `Idempotency-Key` gets the same page, with its posts' present reaction counts.
-- A second reaction to a post gets 204 and changes nothing, even from another page.
+- A second reaction to a post gets 204 and changes nothing, even from another page or when memory is
+  full.
 - A page is kept for 7 days. After that, reading it, reacting on it or scrolling on from it gets 404.
   Credits and reports are kept for good.
 - A scroll has at most 501 pages, and can't go on once its first page has expired.
@@ -71,5 +79,7 @@ None.
   adopting, only their being a manager at the verdict's time matters.
 - A ranking may be tried against itself, to see what chance alone looks like.
 - A post has 1 to 4,000 bytes of text, and a ranking's name 1 to 100.
+- Rule 22 doesn't cover a server that's full of members' further sessions, or has more rows than its
+  share, since those can take the memory that's kept for pages.
 - A member may have 50,000 posts, 5,000 follows, 250,000 reactions and 10,000 saved pages, and
   there may be 10,000 rankings. Past those, a request gets 409.

@@ -157,26 +157,40 @@ Posts' texts, pages and the replies that are kept for retries are on disk, so th
 makes no difference to memory. `STET_MEMORY=256M` is enough for three members to fill their quotas
 with the longest posts, and for everyone else to carry on.
 
-Enough accounts can still fill any server, since each of these takes a little memory for good. The
-figures are for one kind at a time, measured by `slow/capacity.py` beside a few thousand members.
+Enough accounts can still fill any server, since each of these takes a little memory for good.
+Together they may have 30% of `STET_MEMORY` less 4 MB, and a little more above 256 MB. That's 10 MB
+of 48, 72 of 256 and 399 of 1,024. The rest is for the disk tables' caches, which grow as pages are
+served, and for the program and its requests. The server counts the rows, so it's full at the same
+point after a restart. `slow/capacity.py` tries one kind at a time, beside 5,000 members.
 
-| What takes memory | About how many fill 256 MB |
-|-|-|
-| Members, each with one session | 300,000 |
-| Posts, of any length, for each one's author, id and time | 3,200,000, which is 64 members' quotas |
-| Follows | 3,400,000, which is 680 quotas |
-| Reactions, in a trial | 500,000, which is just two quotas |
+| What takes memory | Bytes each | About how many fill 256 MB |
+|-|-|-|
+| Members, each with one session | 950 | 80,000 |
+| Posts, of any length, for each one's author, id and time | 60 | 1,200,000, which is 24 members' quotas |
+| Follows | 50 | 1,400,000, which is 280 quotas |
+| Reactions | 500 | 140,000, which is less than one quota |
+| A reader in a trial, for each trial | 100 | |
 
-Rankings, trials, further sessions and a row for each reader in each trial are in memory too.
+So 50,000 members who each follow one other and are in a trial leave room for 41,000 reactions.
+Rankings, trials and a member's further sessions are in memory too, but aren't counted, so allow
+more if members have many sessions.
 
 Once it's full, posting, following and reacting get 507, so a running trial loses those reactions,
 and joining gets 503. Pages, reports, unfollowing and ending a trial still work, and a plan still
-finishes. Logging in worked on a server full of posts, follows or reactions, but it needs memory for
-a hash, as joining does. Restart with a higher `STET_MEMORY` to make room.
+finishes. So does logging in, though under 112 MB it can get 503, as no memory is kept for its hash.
+Restart with a higher `STET_MEMORY` to make room.
 
 A trial's reader whom there's no room to count gets the current ranking's plain page, which earns no
 credit and doesn't put them in the report. They're still in the trial, and get blended pages once
 there's room. Readers who are counted already keep getting blended pages.
+
+Each saved page takes a few bytes too, until it expires. If pages outrun the memory that's left, they
+wait, and get 503 after two seconds. The slowest that they go is one a second for the whole server,
+with up to 60 saved up. On a full server, pages of 50 began to be held up after about 500,000 at
+48 MB and 700,000 at 256 MB. At 48 MB, showing 50 of the longest posts could get 503 by then.
+
+**Raise `STET_MEMORY` before upgrading** if the data is past these figures, as earlier builds took two
+to four times as many rows. It opens, but as a full server, and its pages are soon slowed.
 
 The first start on data from a build that kept posts in memory moves them to disk, and needs no more
 memory than that build had. For a full 256 MB it took 2 s with the longest posts, and 10 s with the
@@ -223,6 +237,13 @@ is short, and new posts can push out one that was passed over.
 - Only tested: that posts from an earlier build's data get there too, and how much memory the server
   needs. test/memory.stet sends it more text than it has memory for. `slow/memory.py tmp/main` fills
   three quotas in 256 MB, and given an earlier build too, upgrades from that one when it's full.
+
+**Memory**
+- Proved: once the rows have had their share, no request adds to what's counted for them.
+- Only tested: that the share is set at each start, that each member is counted, that the bytes in
+  the table are about right, and all that's said to work on a full server. `slow/full_server.py
+  tmp/main` fills 48 MB, or 256 MB with `large`, and keeps it busy for two minutes.
+  test/full_server.py is a shorter run.
 
 **Trials**
 - Proved: a trial's share never shrinks, a reader who is in at one share is in at every wider one,
