@@ -22,7 +22,7 @@ def seconds(text):
 
 def react_until_full(token):
     """Reacts to all that the reader is shown, but for cy's newest. Returns whether one got 507."""
-    for _ in range(10):
+    for _ in range(2):  # So that memory holds enough readers' votes for the plan.
         page = open_page("page", token, "size=50")
         for post in page["posts"]:
             if post["text"] != "newest":
