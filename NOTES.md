@@ -4,9 +4,9 @@
 - Is the lower capacity acceptable? The ticket allows refusing "somewhat sooner", but the disk
   tables' caches take nearly half of memory once pages are busy, and the library has no setting for
   them. To keep rule 22, 256 MB now holds a quarter to two fifths of the rows that it did.
-- Should pages be kept for less than 7 days when memory is tight? Each takes a few bytes, so a server
-  can only hold so many. For now none is removed early, and new ones are slowed, to one a second at
-  worst.
+- Should pages be kept for less than 7 days when memory is tight? Each takes a few bytes, so a
+  server can only hold so many. For now none is removed early, and new ones are slowed, to one a
+  second at worst.
 
 ## Rules that must always hold
 1. I never see the same post twice on a page.
@@ -62,8 +62,8 @@
 - A retry under an `Idempotency-Key` gets the same page, with its posts' present reaction counts.
 - A second reaction to a post gets 204 and changes nothing, even from another page or when memory is
   full.
-- A page is kept for 7 days. After that, reading it, reacting on it or scrolling on from it gets 404.
-  Credits and reports are kept for good.
+- A page is kept for 7 days. After that, reading it, reacting on it or scrolling on from it gets
+  404. Credits and reports are kept for good.
 - A scroll has at most 501 pages, and can't go on once its first page has expired.
 - Each trial draws its own sample of readers. They're in its report once it has served them a post
   on a blended page.

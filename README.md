@@ -184,13 +184,14 @@ A trial's reader whom there's no room to count gets the current ranking's plain 
 credit and doesn't put them in the report. They're still in the trial, and get blended pages once
 there's room. Readers who are counted already keep getting blended pages.
 
-Each saved page takes a few bytes too, until it expires. If pages outrun the memory that's left, they
-wait, and get 503 after two seconds. The slowest that they go is one a second for the whole server,
-with up to 60 saved up. On a full server, pages of 50 began to be held up after about 500,000 at
-48 MB and 700,000 at 256 MB. At 48 MB, showing 50 of the longest posts could get 503 by then.
+Each saved page takes a few bytes too, until it expires. If pages outrun the memory that's left,
+they wait, and get 503 after two seconds. The slowest that they go is one a second for the whole
+server, with up to 60 saved up. On a full server, pages of 50 began to be held up after about
+500,000 at 48 MB and 700,000 at 256 MB. At 48 MB, showing 50 of the longest posts could get 503 by
+then.
 
-**Raise `STET_MEMORY` before upgrading** if the data is past these figures, as earlier builds took two
-to four times as many rows. It opens, but as a full server, and its pages are soon slowed.
+**Raise `STET_MEMORY` before upgrading** if the data is past these figures, as earlier builds took
+two to four times as many rows. It opens, but as a full server, and its pages are soon slowed.
 
 The first start on data from a build that kept posts in memory moves them to disk, and needs no more
 memory than that build had. For a full 256 MB it took 2 s with the longest posts, and 10 s with the
@@ -239,7 +240,7 @@ is short, and new posts can push out one that was passed over.
   three quotas in 256 MB, and given an earlier build too, upgrades from that one when it's full.
 
 **Memory**
-- Proved: once the rows have had their share, no request adds to what's counted for them.
+- Proved: once the rows have had their share, no member's request adds to what's counted for them.
 - Only tested: that the share is set at each start, that each member is counted, that the bytes in
   the table are about right, and all that's said to work on a full server. `slow/full_server.py
   tmp/main` fills 48 MB, or 256 MB with `large`, and keeps it busy for two minutes.

@@ -110,7 +110,7 @@ def everyone_in_the_trial(program, memory, readers, seconds):
 
         with running(program, folder, STET_MEMORY=memory):
             assert scene.counts() == counts
-            status_of(scene.readers[0], "PUT", "/following/bo")  # Takes any room that unfollowing made.
+            status_of(scene.readers[0], "PUT", "/following/bo")  # Takes any room that it had freed.
             scene.check_is_full()
 
 
