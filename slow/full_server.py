@@ -40,12 +40,16 @@ class Scene:
         return member["id"], member["token"]
 
     def react_until_full(self):
-        turns = itertools.product(self.posts, zip(self.readers, self.pages))
-        for saved, (post, (token, page)) in enumerate(turns):
-            status = status_of(token, "PUT", f"/pages/{page}/reactions/{post}")
-            if status != 204:
-                assert status == 507, status
-                return saved
+        def react(turn):
+            token, page = turn
+            return status_of(token, "PUT", f"/pages/{page}/reactions/{post}")
+
+        seen = Counter()
+        for post in self.posts:
+            seen.update(each(zip(self.readers, self.pages), react))
+            assert set(seen) <= {204, 507}, seen
+            if seen[507]:
+                return seen[204]
         raise AssertionError("memory isn't full")
 
     def check_is_full(self):
