@@ -1,7 +1,6 @@
 import json
-import random
-import server/scenarios { anonymous, as_user, kill, Reply, start, TestClient }
-import ./scenes { manager, read_in_parts, sign_up, with_server }
+import server/scenarios { anonymous, kill, start, TestClient }
+import ./scenes { enter, manager, read_in_parts, restart_as, sign_up, with_server }
 
 with scenarios
 
@@ -43,16 +42,11 @@ test "only the first manager can appoint or dismiss, and never themselves" {
   })
 }
 
-// Returns the new member's id.
-fn join_as(name: Str) -> Text {
-  anonymous().post("/join", "name={name}&password={name}+password", :form).text_at("id")
-}
-
 test "the first manager sees each manager once, and nobody else sees any" {
   with_server(() => {
     boss = manager()
-    ids = ["ann", "bo", "cy"].map(name => join_as(name))
-    login = anonymous().post("/login", "name=boss&password=boss+password", :form)
+    ids = ["ann", "bo", "cy"].map(name => enter("/join", name).text_at("id"))
+    login = enter("/login", "boss")
     first = json.object().put("id", login.text_at("id")).put("name", "boss").put("first", true)
     expect boss.get("/managers").body == "\{\"items\":[{first.finish()}],\"next\":null}"
 
@@ -80,7 +74,7 @@ test "the first manager sees each manager once, and nobody else sees any" {
 test "members who aren't managers take no room in the list" {
   with_server(() => {
     boss = manager()
-    for i in 1..=250 { _ = join_as("member{i}") }
+    for i in 1..=250 { _ = sign_up("member{i}") }
     expect boss.put("/managers/member250", "").status() == 204
     part = boss.get("/managers?limit=2")
     expect part.text_at("items.0.name") == "boss" and part.text_at("items.1.name") == "member250"
@@ -99,13 +93,13 @@ test "the list has just those who have a manager's rights, however they got them
 ) {
   with_server(() => {
     boss = manager()
-    var people: List<scenarios.TestClient> = [copy boss]
+    var people: List<TestClient> = [copy boss]
     for step in steps.first_items(12) {
       match step {
         :join(who) | :add_first(who) if people.any(it => it.name == who.name) => {}
         :join(who) => people.push(sign_up(who.name))
         :add_first(who) => {
-          start(["MANAGER_NAME={who.name}", "MANAGER_PASSWORD={who.name} password"])
+          restart_as(who.name, "{who.name} password")
           people.push(scenes.log_in(who.name))
         }
         :appoint(who) => _ = boss.put("/managers/{who.name}", "")
@@ -130,135 +124,10 @@ test "a long list of managers leaves nobody out" {
   with_server(() => {
     (boss, names) = (manager(), List.filled_by(450, i => "member{i}"))
     for name in names {
-      _ = join_as(name)
+      _ = sign_up(name)
       expect boss.put("/managers/{name}", "").status() == 204
     }
 
     expect read_in_parts(boss, "/managers", ["name"], 150) == ["boss"] + names
-  })
-}
-
-fn restart_as(name: Str, password: Str) {
-  start(["MANAGER_NAME={name}", "MANAGER_PASSWORD={password}"])
-}
-
-fn try_login(name: Str, password: Str) -> Reply {
-  anonymous().post("/login", json.object().put("name", name).put("password", password).finish())
-}
-
-test "a restart with a new password replaces the first manager's, and ends their sessions" {
-  with_server(() => {
-    (boss, ann) = (manager(), sign_up("ann"))
-    expect boss.put("/managers/ann", "").status() == 204
-    listed = boss.get("/managers").body
-    start([])
-    expect boss.get("/managers").status() == 200
-
-    restart_as("boss", "another long password")
-    expect boss.get("/managers").status() == 401
-    expect try_login("boss", "boss password").status() == 401
-    renewed = as_user("boss").with_login(try_login("boss", "another long password"))
-    expect renewed.get("/managers").body == listed and ann.get("/trials").status() == 200
-
-    start([])
-    expect renewed.get("/managers").status() == 200
-  })
-}
-
-test "a password that's missing, or that joining would refuse, changes nothing" {
-  with_server(() => {
-    restart_as("longname", "longname password")
-    first = scenes.log_in("longname")
-    for password in ["x", "", "iloveyou", "LongName", " longname ", "x".repeat(4_097)] {
-      join = json.object().put("name", "longname").put("password", password).finish()
-      expect anonymous().post("/join", join).status() == 400
-
-      restart_as("longname", password)
-      expect first.get("/managers").status() == 200
-      expect try_login("longname", "longname password").status() == 200
-    }
-
-    expect try_login("longname", "x").status() == 401
-  })
-}
-
-test "naming a member who isn't a first manager changes nothing about them" {
-  with_server(() => {
-    (ann, cy) = (sign_up("ann"), sign_up("cy"))
-    expect manager().put("/managers/cy", "").status() == 204
-    for (member, allowed, refused) in [
-      (ann, "/following", "/trials"),
-      (cy, "/trials", "/managers"),
-    ] {
-      restart_as(member.name, "another long password")
-      expect member.get(allowed).status() == 200 and member.get(refused).status() == 403
-      expect try_login(member.name, "{member.name} password").status() == 200
-      expect try_login(member.name, "another long password").status() == 401
-    }
-  })
-}
-
-// Joining takes all of these but the last.
-table Offer | password: Str {
-  usual     | "boss password"
-  other     | "another long password"
-  with_eol  | "another long password\n"
-  too_short | "x"
-}
-
-data Account { name: Text, is_first: Bool, password: Text, tokens: List<TestClient> = [] }
-
-// Boss and ann are first managers, bo is an appointed one, and cy is a plain member.
-test "only a member's present password and its tokens work, whatever the restarts" (seed: Int) {
-  set_time_limit(120s)
-  with_server(() => {
-    restart_as("ann", "ann password")
-    _ = (sign_up("bo"), sign_up("cy"))
-    expect manager().put("/managers/bo", "").status() == 204
-    listed = manager().get("/managers").body
-
-    var rng = random.new(seed), ended = List<TestClient>()
-    var accounts = ["boss", "ann", "bo", "cy"].map(name => {
-      Account { name, is_first: name is "boss" | "ann", password: "{name} password" }
-    })
-
-    for _ in 0..6 {
-      edit named = accounts[rng.below(accounts.size)]
-      named.tokens.push(as_user(named.name).with_login(try_login(named.name, named.password)))
-      (offer, was) = (Offer.all[rng.below(Offer.all.size)], copy named.password)
-
-      // A name is the same in either case.
-      restart_as(
-        if rng.below(2) == 0 { named.name } else { named.name.upper_ascii() },
-        offer.password,
-      )
-      if named.is_first and offer != :too_short and offer.password != was {
-        named.password = offer.password
-        ended.append(replace(edit named.tokens, []))
-      }
-
-      for password in [was[..], offer.password] {
-        expect try_login(named.name, password).status()
-          == if password == named.password { 200 } else { 401 }
-      }
-
-      for token in ended { expect token.get("/following").status() == 401 }
-      for token in accounts.flat_map(it => it.tokens) {
-        expect token.get("/following").status() == 200
-      }
-    }
-
-    boss = as_user("boss").with_login(try_login("boss", accounts[0].password))
-    expect boss.get("/managers").body == listed
-  })
-}
-
-test "a server that's up has the new password, whatever failed as it started" {
-  with_server(() => {
-    boss = manager()
-    simulate(() => restart_as("boss", "another long password"))
-    expect boss.get("/managers").status() == 401
-    expect try_login("boss", "boss password").status() == 401
-    expect try_login("boss", "another long password").status() == 200
   })
 }

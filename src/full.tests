@@ -2,7 +2,9 @@
 import runtime
 import tasks
 import server/scenarios
-import ./scenes { manager, open_page, react_to_text, report_of, texts_on, Town, with_server }
+import ./scenes {
+  manager, open_page, react_to_text, report_of, restart_as, texts_on, Town, with_server,
+}
 
 with scenarios
 
@@ -62,7 +64,7 @@ test "a first manager's password can be changed on a full server" {
   with_server(() => {
     boss = manager()
     runtime.simulate_memory_shortage(true)
-    scenarios.start(["MANAGER_NAME=boss", "MANAGER_PASSWORD=another long password"])
+    restart_as("boss", "another long password")
     expect boss.get("/managers").status() == 401
   })
 }

@@ -1,6 +1,7 @@
-import server/scenarios { anonymous, as_user }
+import server/scenarios { as_user }
 import ./scenes {
-  begin_trial, follow, manager, open_page, react_to_text, read_in_parts, sign_up, Town, with_server,
+  begin_trial, enter, follow, manager, open_page, react_to_text, read_in_parts, sign_up, Town,
+  with_server,
 }
 
 with scenarios
@@ -34,7 +35,7 @@ test "the parts of a trial's readers have each of them once, with their own outc
     trial = town.try_close(100)
     var expected = List<Text>()
     for i, name in names {
-      joined = anonymous().post("/join", "name={name}&password={name}+password", :form)
+      joined = enter("/join", name)
       reader = as_user(name).with_login(joined)
       town.introduce(reader)
       page = open_page(reader)

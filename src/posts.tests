@@ -1,5 +1,5 @@
 import server/scenarios { anonymous, as_user, kill, set_disk_fault, start }
-import ./scenes { publish, sign_up, with_server }
+import ./scenes { enter_with, publish, sign_up, with_server }
 
 with scenarios
 
@@ -21,8 +21,7 @@ test "a post is saved once for each idempotency key, and survives a crash" {
 test "the longest post can be retried" {
   with_server(() => {
     // JSON takes two bytes for each character of this name, and six for each of the post's.
-    login = json.object().put("name", `"`.repeat(64)).put("password", "ann password").finish()
-    ann = as_user("ann").with_login(anonymous().post("/join", login))
+    ann = as_user("ann").with_login(enter_with("/join", `"`.repeat(64), "ann password"))
     ids = List.filled_by(2, _ => {
       publish(ann.with_header("idempotency-key", "k"), "\u{1}".repeat(4_000))
     })

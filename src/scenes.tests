@@ -1,19 +1,30 @@
 // Helpers for the tests that run the real server on a simulated network, disk and clock.
 import json
-import server/scenarios { Reply, TestClient, anonymous, as_user }
+import server/scenarios { anonymous, as_user, Reply, start, TestClient }
 import ./main
 
 pub fn with_server(scene: fn()) {
   scenarios.run(main.main, settings: ["MANAGER_NAME=boss", "MANAGER_PASSWORD=boss password"], scene)
 }
 
-fn enter(path: Str, name: Str) -> TestClient {
-  as_user(name).with_login(anonymous().post(path, "name={name}&password={name}+password", :form))
+// Sends a form to /join or /login, with that member's usual password.
+pub fn enter(path: Str, name: Str) -> Reply {
+  anonymous().post(path, "name={name}&password={name}+password", :form)
 }
 
-pub fn sign_up(name: Str) -> TestClient { enter("/join", name) }
+// Sends JSON, so the name and the password may have any characters.
+pub fn enter_with(path: Str, name: Str, password: Str) -> Reply {
+  anonymous().post(path, json.object().put("name", name).put("password", password).finish())
+}
 
-pub fn log_in(name: Str) -> TestClient { enter("/login", name) }
+pub fn sign_up(name: Str) -> TestClient { as_user(name).with_login(enter("/join", name)) }
+
+pub fn log_in(name: Str) -> TestClient { as_user(name).with_login(enter("/login", name)) }
+
+// Restarts the server with these as its first manager's settings.
+pub fn restart_as(name: Str, password: Str) {
+  start(["MANAGER_NAME={name}", "MANAGER_PASSWORD={password}"])
+}
 
 pub fn manager() -> TestClient { log_in("boss") }
 
