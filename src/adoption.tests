@@ -2,7 +2,10 @@
 import tasks
 import server/scenarios { kill, move_clock, power_loss, start, wait }
 import ./poll { Poll, summary, vote }
-import ./scenes { open_page, preference_at, react_to_text, sign_up, texts_on, with_server }
+import ./scenes {
+  begin_planned, open_page, preference_at, react_to_text, Run, set_current, sign_up, texts_on,
+  with_server,
+}
 
 with scenarios
 
@@ -11,8 +14,9 @@ const adopting = `{"seconds":4,"adopt":true}`
 test "a plan adopts its winner, once" {
   with_server(() => {
     poll = Poll()
-    run = poll.begin(`{"seconds":4,"min_votes":9,"adopt":true}`)
-    expect run.begun.json_at("verdict") == "null"
+    begun = begin_planned(poll.boss, "friends", 100, `{"seconds":4,"min_votes":9,"adopt":true}`)
+    expect begun.status() == 201 and begun.json_at("verdict") == "null"
+    run = Run(poll.boss, begun)
     vote(poll.readers[..8], "old")
     vote(poll.readers[8..], "new")
     early = run.report()
@@ -27,7 +31,7 @@ test "a plan adopts its winner, once" {
     expect report.json_at("trial.verdict.p_value") == "0.0390625"
     expect preference_at(report, "trial.verdict.preference") == "0.8889 0.5175 0.9972"
 
-    expect poll.boss.put("/current-ranking", `{"name":"newest"}`).status() == 200
+    expect set_current(poll.boss, "newest").status() == 200
     expect run.end().status() == 200
     kill()
     start([])

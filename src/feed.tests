@@ -4,8 +4,8 @@ import server/scenarios {
   TestClient, becomes_true, consistently, day, kill, main_host, move_clock, start,
 }
 import ./scenes {
-  define_ranking, follow, manager, open_page, publish, react, report_of, set_percent, sign_up, Town,
-  texts_on, with_server,
+  define_ranking, follow, manager, open_page, publish, react, set_current, set_percent, sign_up,
+  texts_on, Town, with_server,
 }
 import ./state { PostText }
 
@@ -39,7 +39,7 @@ test "a page is in the current ranking's order" {
     expect texts_on(open_page(ann)) == ["a stranger's", "a friend's"]
 
     _ = define_ranking(boss, "close", 0, 1, 0)
-    _ = boss.put("/current-ranking", `{"name":"close"}`)
+    _ = set_current(boss, "close")
     expect texts_on(open_page(ann)) == ["a friend's", "a stranger's"]
   })
 }
@@ -250,9 +250,9 @@ test "in a trial each round has a pick from each ranking, and either may go firs
     ]
 
     page = open_page(ann)
-    expect not [trial, "trial", "picker", "proposed"].any(word => page.contains(word))
+    expect not [trial.id, "trial", "picker", "proposed"].any(word => page.contains(word))
 
-    _ = town.boss.post("/trials/{trial}/end", "")
+    _ = trial.end()
     expect texts_on(open_page(ann)) == ["new 2", "new 1", "close 2", "close 1"]
   })
 }
@@ -270,12 +270,12 @@ test "widening a trial keeps everyone in it, across restarts" {
     expect 0 < enrolled.size < 25
 
     for percent in [26, 60, 100] {
-      _ = set_percent(town.boss, trial, percent)
+      _ = set_percent(town.boss, trial.id, percent)
       kill()
       start([])
       now_enrolled = readers.filter(is_blended_for).map(it => it.name)
       expect enrolled.all(name => now_enrolled.has(name))
-      expect report_of(town, trial).int_at("readers") == now_enrolled.size
+      expect trial.report().int_at("readers") == now_enrolled.size
       enrolled = now_enrolled
     }
 

@@ -2,9 +2,7 @@
 import runtime
 import tasks
 import server/scenarios
-import ./scenes {
-  manager, open_page, react_to_text, report_of, restart_as, texts_on, Town, with_server,
-}
+import ./scenes { manager, open_page, react_to_text, restart_as, texts_on, Town, with_server }
 
 with scenarios
 
@@ -19,15 +17,15 @@ test "a reader whom there's no room to count gets a plain page, and blended ones
     plain = open_page(late)
     expect texts_on(plain) == ["new 2", "new 1", "close 2", "close 1"]
     expect texts_on(open_page(counted, "size=2")).sorted() == ["close 2", "new 2"]
-    expect report_of(town, trial).int_at("readers") == 1
+    expect trial.report().int_at("readers") == 1
 
     runtime.simulate_memory_shortage(false)
     expect react_to_text(late, plain, "new 1").status() == 204
-    expect report_of(town, trial).int_at("readers") == 1
-    expect report_of(town, trial).json_at("reactions") == `{"current":0,"proposed":0}`
+    expect trial.report().int_at("readers") == 1
+    expect trial.report().json_at("reactions") == `{"current":0,"proposed":0}`
 
     expect texts_on(open_page(late, "size=2")).sorted() == ["close 2", "new 2"]
-    expect report_of(town, trial).int_at("readers") == 2
+    expect trial.report().int_at("readers") == 2
   })
 }
 
@@ -55,7 +53,7 @@ test "every reader gets a page, and is counted just if one was blended" (steps: 
         }
       }
 
-      expect report_of(town, trial).int_at("readers") == counted.size
+      expect trial.report().int_at("readers") == counted.size
     }
   })
 }
@@ -88,7 +86,7 @@ test "pages that outrun a full server are slowed, and all is well soon after the
     for _ in 0..100 { _ = open_page(ann) }
     expect ann.get("/pages/{page.text_at("id")}").status() == 200
     expect ann.delete("/following/friend").status() == 204
-    expect report_of(town, trial).int_at("readers") == 1
-    expect town.boss.post("/trials/{trial}/end", "").status() == 200
+    expect trial.report().int_at("readers") == 1
+    expect trial.end().status() == 200
   })
 }

@@ -3,8 +3,8 @@ import server/access_test { Customer }
 import server/request_search
 import server/scenarios
 import ./scenes {
-  begin_planned, begin_trial, define_ranking, set_percent, follow, log_in, manager, open_page,
-  publish, react, sign_up, with_server,
+  begin_planned, begin_trial, define_ranking, follow, log_in, manager, open_page, publish, react,
+  Run, set_percent, sign_up, with_server,
 }
 
 with scenarios
@@ -20,12 +20,12 @@ fn set_up_customer(name: Str) -> Customer {
   boss = manager()
   for method in ["PUT", "DELETE"] { _ = boss.call(method, "/managers/{friend.name}", "") }
   _ = define_ranking(boss, "{name}_hot", 0, 1, 5)
-  _ = boss.post("/trials/{begin_trial(boss, "{name}_hot", 50).text_at("id")}/end", "")
+  _ = Run(boss, begin_trial(boss, "{name}_hot", 50)).end()
   plan = `{"seconds":60,"steps":[{"at":30,"percent":80}],"grace":5,"min_votes":1,"adopt":true}`
-  trial = begin_planned(boss, "{name}_hot", 50, plan).text_at("id")
-  _ = set_percent(boss, trial, 100)
+  trial = Run(boss, begin_planned(boss, "{name}_hot", 50, plan))
+  _ = set_percent(boss, trial.id, 100)
   _ = react(owner, open_page(owner), post)
-  _ = boss.post("/trials/{trial}/end", "")
+  _ = trial.end()
   Customer {
     people: [owner],
     staff: [boss],

@@ -1,12 +1,11 @@
 // Runs the server beside a slow, plain model of README.md and NOTES.md, which shares none of its
 // code. The model checks every page that's served, works out who picked its posts, and from that
 // says what the reports should be.
-import json
 import random
-import time
 import server/scenarios { Reply, TestClient, move_clock }
 import ./scenes {
-  begin_trial, define_ranking, follow, manager, open_page, react, sign_up, with_server,
+  begin_trial, define_ranking, follow, manager, open_page, react, Run, set_current, sign_up,
+  time_at, with_server,
 }
 
 with scenarios
@@ -16,7 +15,7 @@ const names = ["ann", "bo", "cy", "di"]
 // Members, posts and trials are numbered in the order that they were added.
 data Weights { freshness: Int, closeness: Int, popularity: Int }
 data Post { id: Text, author: Int, posted_at: Moment }
-data Trial { id: Text, proposed: Weights }
+data Trial { run: Run, proposed: Weights }
 
 // `unknown` is for a round that would look the same whichever side went first.
 type Picker = current | proposed | unknown
@@ -104,10 +103,6 @@ fn Model.find_pickers(
   picks
 }
 
-fn time_at(reply: Reply, field: Str) -> Moment {
-  time.parse(reply.text_at(field)) else panic("that isn't a time")
-}
-
 fn Model.open(
   edit self,
   client: TestClient,
@@ -185,16 +180,16 @@ fn define_any_ranking(boss: TestClient, name: Str, edit rng: random.Rng) -> Weig
 // Ends the trial that's running, or else starts one between two new rankings.
 fn Model.toggle_trial(edit self, boss: TestClient, edit rng: random.Rng) {
   if @running.take() is some(trial) {
-    expect boss.post("/trials/{@trials[trial].id}/end", "").status() == 200
+    expect @trials[trial].run.end().status() == 200
     return
   }
 
   (current_name, proposed_name) = ("current {@trials.size}", "proposed {@trials.size}")
   @current = define_any_ranking(boss, current_name, edit rng)
   proposed = define_any_ranking(boss, proposed_name, edit rng)
-  _ = boss.put("/current-ranking", json.object().put("name", current_name).finish())
+  _ = set_current(boss, current_name)
   @running = @trials.size
-  @trials.push(Trial { id: begin_trial(boss, proposed_name, 100).text_at("id"), proposed })
+  @trials.push(Trial { run: Run(boss, begin_trial(boss, proposed_name, 100)), proposed })
 }
 
 fn Model.check_report(self, boss: TestClient, trial: Int) {
@@ -204,14 +199,14 @@ fn Model.check_report(self, boss: TestClient, trial: Int) {
     (Int(own.count(it => it.picker == :current)), Int(own.count(it => it.picker == :proposed)))
   })
 
-  report = boss.get("/trials/{@trials[trial].id}/report")
+  report = @trials[trial].run.report()
   expect report.int_at("reactions.current") == credits.sum(it => it.0)
   expect report.int_at("reactions.proposed") == credits.sum(it => it.1)
   expect report.int_at("wins") == credits.count(((current, proposed)) => proposed > current)
   expect report.int_at("losses") == credits.count(((current, proposed)) => proposed < current)
   expect report.int_at("ties") == credits.count(((current, proposed)) => proposed == current)
 
-  readers = boss.get("/trials/{@trials[trial].id}/readers")
+  readers = boss.get("/trials/{@trials[trial].run.id}/readers")
   listed = List.filled_by(readers.int_at("items.size"), i => {
     (readers.int_at("items.{i}.reactions.current"), readers.int_at("items.{i}.reactions.proposed"))
   })

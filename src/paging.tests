@@ -1,6 +1,6 @@
 import server/scenarios { as_user }
 import ./scenes {
-  begin_trial, enter, follow, manager, open_page, react_to_text, read_in_parts, sign_up, Town,
+  begin_trial, enter, follow, manager, open_page, react_to_text, read_in_parts, Run, sign_up, Town,
   with_server,
 }
 
@@ -20,9 +20,9 @@ test "the parts of the list of trials have each of them once, newest first" {
   with_server(() => {
     boss = manager()
     ids = List.filled_by(5, _ => {
-      id = begin_trial(boss, "newest", 10).text_at("id")
-      _ = boss.post("/trials/{id}/end", "")
-      id
+      trial = Run(boss, begin_trial(boss, "newest", 10))
+      _ = trial.end()
+      trial.id
     })
 
     expect read_in_parts(boss, "/trials", ["id"]) == ids.reversed()
@@ -45,7 +45,7 @@ test "the parts of a trial's readers have each of them once, with their own outc
       expected.push("{joined.text_at("id")} {page.text_at("served_at")} {outcome}")
     }
 
-    listed = read_in_parts(town.boss, "/trials/{trial}/readers", ["reader", "since", "outcome"])
+    listed = read_in_parts(town.boss, "/trials/{trial.id}/readers", ["reader", "since", "outcome"])
     expect listed.sorted() == expected.sorted()
   })
 }

@@ -2,8 +2,8 @@
 import tasks
 import server/scenarios { Reply, TestClient, kill, start }
 import ./scenes {
-  begin_trial, define_ranking, follow, manager, open_page, publish, react, react_to_text, sign_up,
-  texts_on, with_server,
+  begin_trial, define_ranking, follow, manager, open_page, publish, react, react_to_text, Run,
+  set_current, sign_up, texts_on, with_server,
 }
 
 with scenarios
@@ -77,7 +77,7 @@ test "a post that was passed over can't be reacted to on that page" {
 test "a limited page keeps the current ranking's order" {
   with_server(() => {
     Crowd { boss, ann, .. } = Crowd()
-    _ = boss.put("/current-ranking", `{"name":"friends"}`)
+    _ = set_current(boss, "friends")
     expect shown(open_page(ann, "size=4&per_author=2")) == "c3 c2 b5 b4"
   })
 }
@@ -85,13 +85,13 @@ test "a limited page keeps the current ranking's order" {
 test "a limit that isn't a whole number from 1 to 50 is refused, and saves no page" {
   with_server(() => {
     Crowd { boss, ann, .. } = Crowd()
-    trial = begin_trial(boss, "friends", 100).text_at("id")
+    trial = Run(boss, begin_trial(boss, "friends", 100))
     for value in ["0", "51", "-1", "1.5", "x", "", "null", "99999999999999999999"] {
       expect ann.post("/pages?per_author={value}", "").status() == 400
     }
 
     // A saved page would have made her one of its readers.
-    expect boss.get("/trials/{trial}/report").int_at("readers") == 0
+    expect trial.report().int_at("readers") == 0
   })
 }
 
@@ -112,12 +112,12 @@ test "a retry gets the same limited page, after a new post and a restart" {
 test "a reaction on a limited page is credited to the post's picker" {
   with_server(() => {
     Crowd { boss, ann, .. } = Crowd()
-    trial = begin_trial(boss, "friends", 100).text_at("id")
+    trial = Run(boss, begin_trial(boss, "friends", 100))
     page = open_page(ann, "size=2&per_author=2")
     expect texts_on(page).sorted() == ["b5", "c3"]
     expect react_to_text(ann, page, "c3").status() == 204
 
-    report = boss.get("/trials/{trial}/report")
+    report = trial.report()
     expect report.int_at("readers") == 1 and report.int_at("wins") == 1
     expect report.int_at("reactions.proposed") == 1 and report.int_at("reactions.current") == 0
   })
@@ -135,12 +135,12 @@ test "a ranking that favors a busy author still gets half of a limited page" {
     }
 
     for _ in 0..10 { _ = publish(bo, "busy") }
-    trial = begin_trial(boss, "friends", 100).text_at("id")
+    trial = Run(boss, begin_trial(boss, "friends", 100))
     page = open_page(ann, "size=4&per_author=1")
     expect texts_on(page).sorted() == ["busy", "c3", "ed", "flo"]
     for text in texts_on(page) { expect react_to_text(ann, page, text).status() == 204 }
 
-    report = boss.get("/trials/{trial}/report")
+    report = trial.report()
     expect report.int_at("reactions.proposed") == 2 and report.int_at("reactions.current") == 2
   })
 }

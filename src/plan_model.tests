@@ -2,8 +2,10 @@
 // Time moves in ticks of 100 seconds, and a request may come before the job has noticed one.
 import random
 import server/scenarios { move_clock, power_loss, start, wait }
-import ./poll { Run, summary }
-import ./scenes { begin_planned, open_page, react_to_text, sign_up, Town, with_server }
+import ./poll { summary }
+import ./scenes {
+  begin_planned, current_ranking, open_page, react_to_text, Run, sign_up, Town, with_server,
+}
 
 with scenarios
 
@@ -52,8 +54,7 @@ test "a verdict agrees with a plain model" (seed: Int) {
     var model = Model { min_votes, adopt: rng.below(4) > 0 }
     times = "\"seconds\":{100 * ticks},\"grace\":{100 * grace}"
     plan = "\{{times},\"min_votes\":{min_votes},\"adopt\":{model.adopt}}"
-    begun = begin_planned(ann, "close", 100, plan)
-    run = Run { boss: town.boss, id: begun.text_at("id"), begun }
+    run = Run(town.boss, begin_planned(ann, "close", 100, plan))
 
     // Each reader keeps to their first page, where "close" picked just the posts of that name.
     var pages = Map<Int, scenarios.Reply>()
@@ -96,6 +97,6 @@ test "a verdict agrees with a plain model" (seed: Int) {
     model.decide(false)
     found = summary(run.report())
     expect found == model.verdict
-    expect (town.boss.get("/rankings").text_at("current") == "close") == found.ends_with("adopted")
+    expect (current_ranking(town.boss) == "close") == found.ends_with("adopted")
   })
 }

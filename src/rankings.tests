@@ -1,22 +1,22 @@
 import server/scenarios
-import ./scenes { define_ranking, manager, sign_up, with_server }
+import ./scenes { current_ranking, define_ranking, manager, set_current, sign_up, with_server }
 
 with scenarios
 
 test "a manager defines a ranking, and makes it the current one" {
   with_server(() => {
     boss = manager()
-    expect boss.get("/rankings").text_at("current") == "newest"
+    expect current_ranking(boss) == "newest"
     expect define_ranking(boss, "hot", 1, 2, 100).status() == 201
-    expect boss.put("/current-ranking", `{"name":"hot"}`).status() == 200
+    expect set_current(boss, "hot").status() == 200
 
     listed = boss.get("/rankings")
     expect listed.text_at("current") == "hot" and listed.text_at("rankings.0.name") == "newest"
     expect listed.json_at("rankings.1")
       == `{"name":"hot","freshness":1,"closeness":2,"popularity":100}`
 
-    expect boss.put("/current-ranking", `{"name":"cold"}`).status() == 400
-    expect boss.put("/current-ranking", `{"name":"newest"}`).status() == 200
+    expect set_current(boss, "cold").status() == 400
+    expect set_current(boss, "newest").status() == 200
   })
 }
 
@@ -37,7 +37,7 @@ test "a member can't see or change rankings, unless they're appointed a manager"
     (boss, ann) = (manager(), sign_up("ann"))
     expect ann.get("/rankings").status() == 403
     expect define_ranking(ann, "hot", 0, 0, 1).status() == 403
-    expect ann.put("/current-ranking", `{"name":"newest"}`).status() == 403
+    expect set_current(ann, "newest").status() == 403
     expect ann.put("/managers/ann", "").status() == 403
 
     expect boss.put("/managers/ann", "").status() == 204

@@ -1,8 +1,8 @@
 import tasks
 import server/scenarios
 import ./scenes {
-  define_ranking, follow, manager, open_page, publish, react, react_to_text, report_of, Town,
-  sign_up, texts_on, with_server,
+  define_ranking, follow, manager, open_page, publish, react, react_to_text, set_current, sign_up,
+  texts_on, Town, with_server,
 }
 
 with scenarios
@@ -53,11 +53,11 @@ test "a reaction makes its post more popular, and its author closer to that read
     _ = react(ann, open_page(ann), liked)
 
     _ = define_ranking(boss, "hot", 0, 0, 1)
-    _ = boss.put("/current-ranking", `{"name":"hot"}`)
+    _ = set_current(boss, "hot")
     expect texts_on(open_page(di)) == ["liked", "Cy's", "Bo's"]
 
     _ = define_ranking(boss, "close", 0, 1, 0)
-    _ = boss.put("/current-ranking", `{"name":"close"}`)
+    _ = set_current(boss, "close")
     expect texts_on(open_page(ann)) == ["Bo's", "Cy's"]
     expect texts_on(open_page(di)) == ["Cy's", "Bo's", "liked"]
   })
@@ -80,7 +80,7 @@ test "reactions that arrive at once, from several pages, are each credited once"
       })
     })
 
-    report = report_of(town, trial)
+    report = trial.report()
     expect report.json_at("reactions") == `{"current":0,"proposed":2}`
     expect report.int_at("readers") == 2 and report.int_at("wins") == 2
   })
@@ -98,13 +98,13 @@ test "whatever fails, what was acknowledged is kept, and a retry isn't credited 
       () => tasks.all(() => react_to_text(ann, anns_page, "close 1"), () => bo.post("/pages", ""))
     )
 
-    if reacted.end is :status(204) { expect report_of(town, trial).int_at("wins") == 1 }
+    if reacted.end is :status(204) { expect trial.report().int_at("wins") == 1 }
     expect react_to_text(ann, anns_page, "close 1").status() == 204
 
     page = if bos_page.end is :status(201) { bos_page } else { open_page(bo) }
     expect react_to_text(bo, page, "new 1").status() == 204
 
-    report = report_of(town, trial)
+    report = trial.report()
     expect report.json_at("reactions") == `{"current":1,"proposed":1}`
     expect report.int_at("readers") == 2
   })
@@ -122,6 +122,6 @@ test "two reactions to one post at once are credited once" {
     })
 
     expect statuses == [204, 204]
-    expect report_of(town, trial).json_at("reactions") == `{"current":0,"proposed":1}`
+    expect trial.report().json_at("reactions") == `{"current":0,"proposed":1}`
   })
 }

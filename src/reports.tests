@@ -3,8 +3,8 @@ import server/scenarios {
   Reply, TestClient, becomes_true, day, move_clock, power_loss, set_disk_fault, start,
 }
 import ./scenes {
-  begin_trial, follow, open_page, preference_at, publish, react_to_text, texts_on, report_of,
-  sign_up, Town, with_server,
+  begin_trial, follow, open_page, preference_at, publish, react_to_text, set_current, sign_up,
+  texts_on, Town, with_server,
 }
 import ./state { Credit, Reaction, Trial }
 
@@ -24,7 +24,7 @@ test "a report gives wins, losses and ties by reader, with a sign test" {
   with_server(() => {
     town = Town()
     trial = town.try_close(100)
-    empty = report_of(town, trial)
+    empty = trial.report()
     expect votes(empty) == [0, 0, 0, 0] and empty.json_at("leader") == "null"
     expect empty.json_at("preference") == "null"
 
@@ -35,13 +35,13 @@ test "a report gives wins, losses and ties by reader, with a sign test" {
     read_and_like(sign_up("follows_nobody"), [])
     _ = town.add_reader("absent")
 
-    full = report_of(town, trial)
+    full = trial.report()
     expect votes(full) == [11, 8, 1, 2] and full.int_at("ties_without_reactions") == 1
     expect full.json_at("reactions") == `{"current":3,"proposed":10}`
     expect full.json_at("p_value") == "0.0390625" and full.text_at("winner") == "proposed"
     expect preference_at(full, "preference") == "0.8889 0.5175 0.9972"
 
-    listed = town.boss.get("/trials/{trial}/readers")
+    listed = town.boss.get("/trials/{trial.id}/readers")
     outcomes = List.filled_by(listed.int_at("items.size"), i => listed.text_at("items.{i}.outcome"))
     expect outcomes.sorted().join(" ") == "loss tie tie win win win win win win win win"
   })
@@ -66,7 +66,7 @@ test "a post that two pages have is credited once, to its picker on the page tha
     )
 
     for page in [first, second, first] { expect react_to_text(ann, page, "new 2").status() == 204 }
-    expect report_of(town, trial).json_at("reactions") == expected
+    expect trial.report().json_at("reactions") == expected
   })
 }
 
@@ -77,14 +77,14 @@ test "a reaction goes to the trial that served its page, and not to the one that
     before_any = open_page(ann)
     first = town.try_close(100)
     in_first = open_page(ann)
-    _ = town.boss.post("/trials/{first}/end", "")
+    _ = first.end()
     second = town.try_close(100)
     _ = open_page(ann)
 
     _ = react_to_text(ann, before_any, "new 1")
     _ = react_to_text(ann, in_first, "close 1")
-    expect report_of(town, first).json_at("reactions") == `{"current":0,"proposed":1}`
-    expect report_of(town, second).json_at("reactions") == `{"current":0,"proposed":0}`
+    expect first.report().json_at("reactions") == `{"current":0,"proposed":1}`
+    expect second.report().json_at("reactions") == `{"current":0,"proposed":0}`
   })
 }
 
@@ -105,7 +105,7 @@ test "each place on a long page, and on one that's scrolled to, is credited to i
         expect react_to_text(ann, page, text).status() == 204
         if text.starts_with("close") { proposed += 1 } else { current += 1 }
         expected = json.object().put("current", current).put("proposed", proposed).finish()
-        expect report_of(town, trial).json_at("reactions") == expected
+        expect trial.report().json_at("reactions") == expected
       }
     }
 
@@ -125,7 +125,7 @@ test "credits outlast the page that they were earned on" {
     expect becomes_true(10s, () => ann.get("/pages/{page.text_at("id")}").status() == 404)
     expect react_to_text(ann, page, "new 1").status() == 404
     expect ann.post("/pages?after={page.text_at("id")}", "").status() == 404
-    expect votes(report_of(town, trial)) == [1, 1, 0, 0]
+    expect votes(trial.report()) == [1, 1, 0, 0]
   })
 }
 
@@ -142,7 +142,7 @@ test "a page that expired while the server was down earns no credit" {
     set_disk_fault(:slow(5ms))  // Otherwise a simulated removal takes no time at all.
     start([])
     expect react_to_text(ann, page, "close 1").status() == 404
-    expect votes(report_of(town, trial)) == [1, 0, 0, 1]
+    expect votes(trial.report()) == [1, 0, 0, 1]
   })
 }
 
@@ -150,12 +150,12 @@ test "a report names its trial's two rankings, even after the winner is adopted"
   with_server(() => {
     town = Town()
     trial = town.try_close(100)
-    _ = town.boss.post("/trials/{trial}/end", "")
-    _ = town.boss.put("/current-ranking", `{"name":"close"}`)
+    _ = trial.end()
+    _ = set_current(town.boss, "close")
     _ = begin_trial(town.boss, "newest", 5)
 
-    shown = report_of(town, trial)
-    expect shown.text_at("trial.id") == trial and shown.int_at("trial.percent") == 100
+    shown = trial.report()
+    expect shown.text_at("trial.id") == trial.id and shown.int_at("trial.percent") == 100
     expect shown.text_at("trial.current.name") == "newest"
     expect shown.json_at("trial.proposed")
       == `{"name":"close","freshness":0,"closeness":1,"popularity":0}`
@@ -167,7 +167,7 @@ test "only a manager sees a report" {
     town = Town()
     trial = town.try_close(100)
     for part in ["report", "readers"] {
-      expect town.friend.get("/trials/{trial}/{part}").status() == 403
+      expect town.friend.get("/trials/{trial.id}/{part}").status() == 403
       expect town.boss.get("/trials/none/{part}").status() == 404
     }
   })
@@ -208,7 +208,11 @@ test "reports agree with a watcher's notes" (steps: List<Step>) {
     for step in steps {
       match step {
         :open(reader) => {
-          served.push(Served { reader, trial, page: open_page(readers[reader], "size=2") })
+          served.push(Served {
+            reader,
+            trial: trial.id,
+            page: open_page(readers[reader], "size=2"),
+          })
         }
         :like(number, is_top) => {
           clear = served.filter(it => shows_pickers(it.page))
@@ -221,7 +225,7 @@ test "reports agree with a watcher's notes" (steps: List<Step>) {
           }
         }
         :next_trial => {
-          _ = town.boss.post("/trials/{trial}/end", "")
+          _ = trial.end()
           trial = town.try_close(100)
           all_trials.push(trial)
         }
@@ -232,8 +236,8 @@ test "reports agree with a watcher's notes" (steps: List<Step>) {
       }
     }
 
-    for id in all_trials {
-      expect votes(report_of(town, id)) == expected_votes(served, liked, id)
+    for run in all_trials {
+      expect votes(run.report()) == expected_votes(served, liked, run.id)
     }
   })
 }

@@ -1,6 +1,7 @@
 // Helpers for the tests that run the real server on a simulated network, disk and clock.
 import json
-import server/scenarios { anonymous, as_user, Reply, start, TestClient }
+import time
+import server/scenarios { anonymous, as_user, Reply, start, TestClient, wait }
 import ./main
 
 pub fn with_server(scene: fn()) {
@@ -44,6 +45,12 @@ pub fn define_ranking(
   by.post("/rankings", weights.put("popularity", popularity).put("name", name).finish())
 }
 
+pub fn set_current(by: TestClient, name: Str) -> Reply {
+  by.put("/current-ranking", json.object().put("name", name).finish())
+}
+
+pub fn current_ranking(by: TestClient) -> Text { by.get("/rankings").text_at("current") }
+
 pub fn follow(reader: TestClient, author: TestClient) {
   expect reader.put("/following/{author.name}", "").status() == 204
 }
@@ -80,6 +87,30 @@ pub fn set_percent(by: TestClient, trial: Str, percent: Int) -> Reply {
   by.put("/trials/{trial}/percent", json.object().put("percent", percent).finish())
 }
 
+pub fn time_at(reply: Reply, path: Str) -> Moment {
+  time.parse(reply.text_at(path)) else panic("that isn't a time")
+}
+
+// A trial that has begun, and a manager who looks after it.
+pub data Run { boss: TestClient, id: Text, started_at: Moment }
+
+// `shown` is a reply that has the trial, whose fields' paths begin with `prefix`.
+pub fn Run.new(boss: TestClient, shown: Reply, prefix: Str = "") -> Run {
+  Run { boss, id: shown.text_at("{prefix}id"), started_at: time_at(shown, "{prefix}started_at") }
+}
+
+pub fn Run.report(self) -> Reply { @boss.get("/trials/{@id}/report") }
+
+pub fn Run.end(self) -> Reply { @boss.post("/trials/{@id}/end", "") }
+
+// How long after the trial's start the time at that path is.
+pub fn Run.time_of(self, reply: Reply, path: Str) -> Duration { time_at(reply, path) - @started_at }
+
+// Waits until that long after the trial's start.
+pub fn Run.wait_until(self, after: Duration) {
+  wait(@started_at + after - Clock.now() + 1ms)  // `wait` rounds down.
+}
+
 // Sets up two rankings that disagree. The current one, "newest", prefers the posts "new 2" and
 // "new 1". The ranking "close" prefers "close 2" and "close 1", for any reader who is added here.
 pub data Town { boss: TestClient, friend: TestClient, stranger: TestClient }
@@ -103,12 +134,9 @@ pub fn Town.introduce(self, reader: TestClient) {
   follow(@friend, reader)
 }
 
-// Starts a trial of "close", and returns its id.
-pub fn Town.try_close(self, percent: Int) -> Text {
-  begin_trial(@boss, "close", percent).text_at("id")
+pub fn Town.try_close(self, percent: Int) -> Run {
+  Run(@boss, begin_trial(@boss, "close", percent))
 }
-
-pub fn report_of(town: Town, trial: Str) -> Reply { town.boss.get("/trials/{trial}/report") }
 
 // Reads a list `limit` items at a time, and returns these fields of each item.
 pub fn read_in_parts(client: TestClient, path: Str, fields: [Str], limit: Int = 2) -> List<Text> {

@@ -2,7 +2,8 @@ import json
 import tasks
 import server/scenarios { wait }
 import ./scenes {
-  begin_planned, begin_trial, define_ranking, manager, set_percent, sign_up, with_server,
+  begin_planned, begin_trial, define_ranking, manager, Run, set_current, set_percent, sign_up,
+  with_server,
 }
 
 with scenarios
@@ -16,15 +17,15 @@ test "a trial can be widened until it ends, and never narrowed" {
     expect begun.text_at("current.name") == "newest" and begun.text_at("proposed.name") == "hot"
     expect begun.int_at("percent") == 10 and boss.get("/trials").json_at("items.0") == begun.body
 
-    id = begun.text_at("id")
+    trial = Run(boss, begun)
     for (percent, status) in [(10, 200), (30, 200), (29, 409), (0, 400), (101, 400)] {
-      expect set_percent(boss, id, percent).status() == status
+      expect set_percent(boss, trial.id, percent).status() == status
     }
 
-    ended_at = boss.post("/trials/{id}/end", "").text_at("ended_at")
+    ended_at = trial.end().text_at("ended_at")
     wait(1s)
-    expect boss.post("/trials/{id}/end", "").text_at("ended_at") == ended_at
-    expect set_percent(boss, id, 50).status() == 409
+    expect trial.end().text_at("ended_at") == ended_at
+    expect set_percent(boss, trial.id, 50).status() == 409
     expect boss.get("/trials").int_at("items.0.percent") == 30
   })
 }
@@ -33,12 +34,12 @@ test "a running trial holds off other trials, and changes of the current ranking
   with_server(() => {
     boss = manager()
     _ = define_ranking(boss, "hot", 0, 0, 1)
-    id = begin_trial(boss, "hot", 10).text_at("id")
+    trial = Run(boss, begin_trial(boss, "hot", 10))
     expect begin_trial(boss, "hot", 10).status() == 409
-    expect boss.put("/current-ranking", `{"name":"hot"}`).status() == 409
+    expect set_current(boss, "hot").status() == 409
 
-    _ = boss.post("/trials/{id}/end", "")
-    expect boss.put("/current-ranking", `{"name":"hot"}`).status() == 200
+    _ = trial.end()
+    expect set_current(boss, "hot").status() == 200
     expect begin_trial(boss, "newest", 10).status() == 201
     trials = boss.get("/trials")
     expect trials.text_at("items.0.current.name") == "hot"
@@ -129,7 +130,7 @@ test "a plan may go up to each of its limits" {
     for plan in plans {
       begun = begin_planned(boss, "newest", 10, plan)
       expect begun.status() == 201
-      _ = boss.post("/trials/{begun.text_at("id")}/end", "")
+      _ = Run(boss, begun).end()
     }
   })
 }
@@ -145,11 +146,11 @@ test "wherever a trial is shown, it has its plan with the defaults filled in" {
   with_server(() => {
     boss = manager()
     begun = begin_planned(boss, "newest", 10, sent)
-    id = begun.text_at("id")
+    trial = Run(boss, begun)
     expect begun.json_at("plan") == shown
-    expect set_percent(boss, id, 50).json_at("plan") == shown
+    expect set_percent(boss, trial.id, 50).json_at("plan") == shown
     expect boss.get("/trials").json_at("items.0.plan") == shown
-    expect boss.get("/trials/{id}/report").json_at("trial.plan") == shown
-    expect boss.post("/trials/{id}/end", "").json_at("plan") == shown
+    expect trial.report().json_at("trial.plan") == shown
+    expect trial.end().json_at("plan") == shown
   })
 }

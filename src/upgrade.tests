@@ -9,8 +9,8 @@ import server/scenarios { start }
 import server/store
 import ./main
 import ./scenes {
-  begin_planned, follow, log_in, manager, open_page, publish, read_in_parts, set_percent, sign_up,
-  texts_on,
+  begin_planned, follow, log_in, manager, open_page, publish, read_in_parts, Run, set_percent,
+  sign_up, texts_on,
 }
 import ./state { Post, PostId }
 
@@ -100,10 +100,10 @@ test "old trials have no plan or verdict, and work as before" {
   scenarios.run(either_build, () => {
     start(["BUILD=new", "MANAGER_NAME=boss", "MANAGER_PASSWORD=boss password"])
     (boss, plan) = (manager(), `{"seconds":4}`)
-    running = boss.get("/trials").text_at("items.0.id")
+    running = Run(boss, boss.get("/trials"), "items.0.")
     expect begin_planned(boss, "newest", 5, plan).status() == 409
-    expect set_percent(boss, running, 50).status() == 200
-    expect boss.post("/trials/{running}/end", "").status() == 200
+    expect set_percent(boss, running.id, 50).status() == 200
+    expect running.end().status() == 200
 
     listed = boss.get("/trials")
     for path in ["0.plan", "0.verdict", "1.plan", "1.verdict"] {

@@ -1,9 +1,9 @@
 import time
 import server/scenarios { Reply, move_clock }
-import ./poll { Poll, summary, time_in, vote }
+import ./poll { Poll, summary, vote }
 import ./scenes {
-  begin_planned, begin_trial, open_page, preference_at, react_to_text, set_percent, texts_on,
-  with_server,
+  begin_planned, begin_trial, open_page, preference_at, react_to_text, Run, set_current,
+  set_percent, texts_on, time_at, with_server,
 }
 
 test "the result is the first that fits" {
@@ -63,7 +63,7 @@ test "reactions in the grace count, and later ones only move the report" with sc
     run.wait_until(5s)
     expect run.time_of(run.report(), "trial.ended_at") == 3s and has_no_verdict(run.report())
     expect is_refused(begin_trial(boss, "friends", 100), "awaiting_verdict")
-    expect is_refused(boss.put("/current-ranking", `{"name":"friends"}`), "awaiting_verdict")
+    expect is_refused(set_current(boss, "friends"), "awaiting_verdict")
     expect is_refused(set_percent(boss, run.id, 100), "ended")
     _ = react_to_text(readers[5], pages[5], "old")
     plain = open_page(readers[8])
@@ -88,10 +88,7 @@ test "a refusal in the grace gives the verdict's time" with scenarios {
     expect is_refused(begin_trial(poll.boss, "friends", 100), "trial_running")
 
     run.wait_until(4s)
-    refusals = [
-      begin_trial(poll.boss, "friends", 100),
-      poll.boss.put("/current-ranking", `{"name":"friends"}`),
-    ]
+    refusals = [begin_trial(poll.boss, "friends", 100), set_current(poll.boss, "friends")]
 
     run.wait_until(8s)
     report = run.report()
@@ -113,12 +110,12 @@ test "a refusal only advises ending a trial that's still running" with scenarios
     poll = Poll(0)
     (boss, due) = (poll.boss, end + grace)
     run = poll.begin("\{\"seconds\":{100 * end},\"grace\":{100 * grace}}")
-    verdict_time = time_in(run.begun, "started_at") + 100s * due
+    verdict_time = run.started_at + 100s * due
     for now in 0..due {
       for refusal in [
         begin_trial(boss, "friends", 100),
         begin_planned(boss, "friends", 100, `{"seconds":1}`),
-        boss.put("/current-ranking", `{"name":"friends"}`),
+        set_current(boss, "friends"),
       ] {
         (code, message) = (refusal.text_at("error"), refusal.text_at("message"))
         expect refusal.status() == 409
@@ -134,7 +131,7 @@ test "a refusal only advises ending a trial that's still running" with scenarios
     }
 
     expect begin_trial(boss, "friends", 100).status() == 201
-    expect time_in(run.report(), "trial.verdict.decided_at") == verdict_time
+    expect time_at(run.report(), "trial.verdict.decided_at") == verdict_time
     expect run.report().text_at("trial.verdict.result") == "inconclusive"
   })
 }
@@ -181,7 +178,7 @@ test "a request that comes ahead of a late job doesn't change the verdict" with 
       0 => expect react_to_text(poll.readers[6], page, "new").status() == 204
       1 => expect run.end().status() == 200
       2 => expect begin_trial(poll.boss, "friends", 100).status() == 201
-      else => expect poll.boss.put("/current-ranking", `{"name":"newest"}`).status() == 200
+      else => expect set_current(poll.boss, "newest").status() == 200
     }
 
     expect summary(run.report()) == "proposed: 7 = 6 + 0 + 1"
@@ -192,12 +189,11 @@ test "a request that comes ahead of a late job doesn't change the verdict" with 
 test "a trial with no plan gets no verdict" with scenarios {
   with_server(() => {
     poll = Poll()
-    id = begin_trial(poll.boss, "friends", 100).text_at("id")
+    run = Run(poll.boss, begin_trial(poll.boss, "friends", 100))
     vote(poll.readers[..6], "old")
-    ended = poll.boss.post("/trials/{id}/end", "")
+    ended = run.end()
     expect ended.json_at("plan") == "null" and ended.json_at("verdict") == "null"
-    report = poll.boss.get("/trials/{id}/report")
-    expect preference_at(report, "preference") == "1.0000 0.5407 1.0000"
+    expect preference_at(run.report(), "preference") == "1.0000 0.5407 1.0000"
     expect begin_trial(poll.boss, "friends", 100).status() == 201
   })
 }
