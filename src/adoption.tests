@@ -14,11 +14,11 @@ const adopting = `{"seconds":4,"adopt":true}`
 test "a plan adopts its winner, once" {
   with_server(() => {
     poll = Poll()
-    begun = begin_planned(poll.boss, "friends", 100, `{"seconds":4,"min_votes":9,"adopt":true}`)
+    begun = begin_planned(poll.boss, "close", 100, `{"seconds":4,"min_votes":9,"adopt":true}`)
     expect begun.status() == 201 and begun.json_at("verdict") == "null"
     run = Run(poll.boss, begun)
-    vote(poll.readers[..8], "old")
-    vote(poll.readers[8..], "new")
+    vote(poll.readers[..8], "close 1")
+    vote(poll.readers[8..], "new 1")
     early = run.report()
     expect early.text_at("winner") == "proposed" and early.json_at("trial.verdict") == "null"
     expect poll.current() == "newest"
@@ -27,7 +27,7 @@ test "a plan adopts its winner, once" {
     report = run.report()
     expect run.time_of(report, "trial.ended_at") == 4s
     expect run.time_of(report, "trial.verdict.decided_at") == 4s
-    expect summary(report) == "proposed: 9 = 8 + 1 + 0, adopted" and poll.current() == "friends"
+    expect summary(report) == "proposed: 9 = 8 + 1 + 0, adopted" and poll.current() == "close"
     expect report.json_at("trial.verdict.p_value") == "0.0390625"
     expect preference_at(report, "trial.verdict.preference") == "0.8889 0.5175 0.9972"
 
@@ -44,7 +44,7 @@ test "a winner is adopted at the next start if the server was down" {
   with_server(() => {
     poll = Poll()
     run = poll.begin(`{"seconds":4,"grace":1,"adopt":true}`)
-    vote(poll.readers[..6], "old")
+    vote(poll.readers[..6], "close 1")
     run.wait_until(2s)
     kill()
     run.wait_until(8s)
@@ -54,7 +54,7 @@ test "a winner is adopted at the next start if the server was down" {
     report = run.report()
     expect run.time_of(report, "trial.ended_at") == 4s
     expect run.time_of(report, "trial.verdict.decided_at") == 5s
-    expect summary(report) == "proposed: 6 = 6 + 0 + 0, adopted" and poll.current() == "friends"
+    expect summary(report) == "proposed: 6 = 6 + 0 + 0, adopted" and poll.current() == "close"
   })
 }
 
@@ -71,7 +71,7 @@ test "a winner is adopted just when its trial's starter is a manager at the verd
     (poll, ann) = (Poll(), sign_up("ann"))
     _ = poll.boss.put("/managers/ann", "")
     run = poll.begin(adopting, by: ann)
-    vote(poll.readers[..6], "old")
+    vote(poll.readers[..6], "close 1")
     for method in early.words() { _ = poll.boss.call(method, "/managers/ann", "") }
     move_clock(4s)
     expect run.report().json_at("trial.verdict") == "null"
@@ -80,7 +80,7 @@ test "a winner is adopted just when its trial's starter is a manager at the verd
     run.wait_until(6s)
     expect summary(run.report()).starts_with("proposed: 6 = 6 + 0 + 0")
     expect run.report().json_at("trial.verdict.adopted") == "{is_adopted}"
-    expect poll.current() == if is_adopted { "friends" } else { "newest" }
+    expect poll.current() == if is_adopted { "close" } else { "newest" }
   })
 }
 
@@ -88,9 +88,9 @@ test "a page is ranked by the winner from the verdict's time on, however late th
   with_server(() => {
     poll = Poll()
     run = poll.begin(adopting)
-    vote(poll.readers[..6], "old")
+    vote(poll.readers[..6], "close 1")
     move_clock(4s)
-    for reader in poll.readers[6..] { expect texts_on(open_page(reader)) == ["old", "new"] }
+    for reader in poll.readers[6..] { expect texts_on(open_page(reader)) == ["close 1", "new 1"] }
     expect run.report().int_at("readers") == 6
   })
 }
@@ -100,11 +100,11 @@ test "a verdict that has been seen never changes, whatever fails or races at its
   with_server(() => {
     poll = Poll(7)
     run = poll.begin(adopting)
-    vote(poll.readers[..6], "old")
+    vote(poll.readers[..6], "close 1")
     page = open_page(poll.readers[6])
     run.wait_until(each(3.99s, 3.999s))
     seen = simulate(() => tasks.map_index(3, caller => {
-      if caller == 0 { _ = react_to_text(poll.readers[6], page, "old") }
+      if caller == 0 { _ = react_to_text(poll.readers[6], page, "close 1") }
       (reply, path) = if caller == 1 {
         (run.end(), "verdict")
       } else {
@@ -117,14 +117,14 @@ test "a verdict that has been seen never changes, whatever fails or races at its
     power_loss()
     start([])
     wait(2s)
-    expect react_to_text(poll.readers[6], page, "new").status() == 204
+    expect react_to_text(poll.readers[6], page, "new 1").status() == 204
     last = run.end()
     expect seen.all(it => it == "null" or it == last.json_at("verdict"))
 
     has_won = run.time_of(last, "verdict.decided_at") == 4s
     expect last.text_at("verdict.result") == if has_won { "proposed" } else { "stopped" }
     expect last.json_at("verdict.adopted") == "{has_won}"
-    expect (poll.current() == "friends") == has_won
+    expect (poll.current() == "close") == has_won
   })
 }
 
@@ -133,12 +133,12 @@ test "a plan finishes by itself, whatever fails on the way" {
   with_server(() => {
     poll = Poll(6)
     run = poll.begin(`{"seconds":2,"grace":1,"adopt":true}`)
-    vote(poll.readers, "old")
+    vote(poll.readers, "close 1")
     simulate(() => wait(4s))
 
     wait(2s)
     report = run.report()
-    expect summary(report) == "proposed: 6 = 6 + 0 + 0, adopted" and poll.current() == "friends"
+    expect summary(report) == "proposed: 6 = 6 + 0 + 0, adopted" and poll.current() == "close"
     expect run.time_of(report, "trial.ended_at") == 2s
     expect run.time_of(report, "trial.verdict.decided_at") == 3s
   })

@@ -5,9 +5,10 @@ import server/scenarios {
 }
 import ./scenes {
   define_ranking, follow, manager, open_page, publish, react, set_current, set_percent, sign_up,
-  texts_on, Town, with_server,
+  texts_on, with_server,
 }
 import ./state { PostText }
+import ./town { Town }
 
 with scenarios
 
@@ -264,7 +265,7 @@ fn is_blended_for(reader: TestClient) -> Bool {
 test "widening a trial keeps everyone in it, across restarts" {
   with_server(() => {
     town = Town()
-    readers = List.filled_by(40, i => town.add_reader("reader{i}"))
+    readers = town.add_readers(40)
     trial = town.try_close(25)
     var enrolled = readers.filter(is_blended_for).map(it => it.name)
     expect 0 < enrolled.size < 25

@@ -2,7 +2,8 @@
 import runtime
 import tasks
 import server/scenarios
-import ./scenes { manager, open_page, react_to_text, restart_as, texts_on, Town, with_server }
+import ./scenes { manager, open_page, react_to_text, restart_as, texts_on, with_server }
+import ./town { Town }
 
 with scenarios
 
@@ -36,7 +37,7 @@ type Reader = Int where 0 <= it < 3
 test "every reader gets a page, and is counted just if one was blended" (steps: List<Step>) {
   with_server(() => {
     town = Town()
-    readers = List.filled_by(3, i => town.add_reader("reader{i}"))
+    readers = town.add_readers(3)
     trial = town.try_close(100)
     var is_full = false, counted = Set<Int>()
     for step in steps.first_items(12) {

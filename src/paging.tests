@@ -1,8 +1,9 @@
 import server/scenarios { as_user }
 import ./scenes {
-  begin_trial, enter, follow, manager, open_page, react_to_text, read_in_parts, Run, sign_up, Town,
+  begin_trial, enter, follow, manager, open_page, react_to_text, read_in_parts, Run, sign_up,
   with_server,
 }
+import ./town { Town }
 
 with scenarios
 

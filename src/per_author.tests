@@ -2,28 +2,29 @@
 import tasks
 import server/scenarios { Reply, TestClient, kill, start }
 import ./scenes {
-  begin_trial, define_ranking, follow, manager, open_page, publish, react, react_to_text, Run,
-  set_current, sign_up, texts_on, with_server,
+  begin_trial, follow, open_page, publish, react, react_to_text, Run, set_current, sign_up,
+  texts_on, with_server,
 }
+import ./town { Town }
 
 with scenarios
 
-// Bo is a busy author, and Cy is Ann's friend. `posts` has each post's id, by its text.
+// A town whose stranger, Bo, is a busy author. The posts that begin with "c" are by Ann's friend,
+// and "d1" is by a third author. `posts` has each post's id, by its text.
 data Crowd { boss: TestClient, ann: TestClient, bo: TestClient, posts: Map<Text, Text> }
 
 fn Crowd.new() -> Crowd {
-  (boss, ann, bo, cy, di) = (manager(), sign_up("ann"), sign_up("bo"), sign_up("cy"), sign_up("di"))
-  for author in [bo, cy, di] { follow(ann, author) }
-  follow(cy, ann)
+  town = Town(posts_each: 0)
+  (ann, bo, di) = (town.add_reader("ann"), town.stranger, sign_up("di"))
+  follow(ann, di)
 
   var posts = Map<Text, Text>()
   for text in "d1 c1 c2 b1 b2 c3 b3 b4 b5".words() {
-    author = if text[0] == 'b' { bo } else if text[0] == 'c' { cy } else { di }
+    author = if text[0] == 'b' { bo } else if text[0] == 'c' { town.friend } else { di }
     posts[text] = publish(author, text)
   }
 
-  _ = define_ranking(boss, "friends", 0, 100, 0)
-  Crowd { boss, ann, bo, posts }
+  Crowd { boss: town.boss, ann, bo, posts }
 }
 
 fn shown(page: Reply) -> Text { texts_on(page).join(" ") }
@@ -77,7 +78,7 @@ test "a post that was passed over can't be reacted to on that page" {
 test "a limited page keeps the current ranking's order" {
   with_server(() => {
     Crowd { boss, ann, .. } = Crowd()
-    _ = set_current(boss, "friends")
+    _ = set_current(boss, "close")
     expect shown(open_page(ann, "size=4&per_author=2")) == "c3 c2 b5 b4"
   })
 }
@@ -85,7 +86,7 @@ test "a limited page keeps the current ranking's order" {
 test "a limit that isn't a whole number from 1 to 50 is refused, and saves no page" {
   with_server(() => {
     Crowd { boss, ann, .. } = Crowd()
-    trial = Run(boss, begin_trial(boss, "friends", 100))
+    trial = Run(boss, begin_trial(boss, "close", 100))
     for value in ["0", "51", "-1", "1.5", "x", "", "null", "99999999999999999999"] {
       expect ann.post("/pages?per_author={value}", "").status() == 400
     }
@@ -112,7 +113,7 @@ test "a retry gets the same limited page, after a new post and a restart" {
 test "a reaction on a limited page is credited to the post's picker" {
   with_server(() => {
     Crowd { boss, ann, .. } = Crowd()
-    trial = Run(boss, begin_trial(boss, "friends", 100))
+    trial = Run(boss, begin_trial(boss, "close", 100))
     page = open_page(ann, "size=2&per_author=2")
     expect texts_on(page).sorted() == ["b5", "c3"]
     expect react_to_text(ann, page, "c3").status() == 204
@@ -135,7 +136,7 @@ test "a ranking that favors a busy author still gets half of a limited page" {
     }
 
     for _ in 0..10 { _ = publish(bo, "busy") }
-    trial = Run(boss, begin_trial(boss, "friends", 100))
+    trial = Run(boss, begin_trial(boss, "close", 100))
     page = open_page(ann, "size=4&per_author=1")
     expect texts_on(page).sorted() == ["busy", "c3", "ed", "flo"]
     for text in texts_on(page) { expect react_to_text(ann, page, text).status() == 204 }
@@ -162,7 +163,7 @@ test "a scroll to an empty page has each post once, whatever its pages' limits" 
 ) {
   with_server(() => {
     Crowd { boss, ann, posts, .. } = Crowd()
-    if is_in_trial { expect begin_trial(boss, "friends", 100).status() == 201 }
+    if is_in_trial { expect begin_trial(boss, "close", 100).status() == 201 }
 
     var seen = List<Text>(), last = ""
     for number in 0..=posts.size {

@@ -4,8 +4,9 @@ import random
 import server/scenarios { move_clock, power_loss, start, wait }
 import ./poll { summary }
 import ./scenes {
-  begin_planned, current_ranking, open_page, react_to_text, Run, sign_up, Town, with_server,
+  begin_planned, current_ranking, open_page, react_to_text, Run, sign_up, with_server,
 }
+import ./town { Town }
 
 with scenarios
 
@@ -46,7 +47,7 @@ test "a verdict agrees with a plain model" (seed: Int) {
   set_time_limit(120s)
   with_server(() => {
     (town, ann) = (Town(), sign_up("ann"))
-    readers = List.filled_by(12, i => town.add_reader("reader{i}"))
+    readers = town.add_readers(12)
     _ = town.boss.put("/managers/ann", "")
 
     var rng = random.new(seed)

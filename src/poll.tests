@@ -1,25 +1,14 @@
-// The scene for tests of planned trials. On a blended page, the ranking "friends" picks the post
-// "old", and the current one, "newest", picks "new".
+// A town for tests of planned trials. It has just two posts, so on a blended page "close" picks
+// "close 1", and the current ranking picks "new 1".
 import server/scenarios { Reply, TestClient }
-import ./scenes {
-  begin_planned, current_ranking, define_ranking, follow, manager, open_page, publish,
-  react_to_text, Run, sign_up,
-}
+import ./scenes { begin_planned, current_ranking, open_page, react_to_text, Run }
+import ./town { Town }
 
 pub data Poll { boss: TestClient, readers: List<TestClient> }
 
 pub fn Poll.new(size: Size = 9) -> Poll {
-  (boss, bo, cy) = (manager(), sign_up("bo"), sign_up("cy"))
-  _ = define_ranking(boss, "friends", 0, 100, 0)
-  _ = publish(bo, "old")
-  _ = publish(cy, "new")
-  readers = List.filled_by(size, i => sign_up("reader{i}"))
-  for reader in readers {
-    for author in [bo, cy] { follow(reader, author) }
-    follow(bo, reader)
-  }
-
-  Poll { boss, readers }
+  town = Town(posts_each: 1)
+  Poll { boss: town.boss, readers: town.add_readers(size) }
 }
 
 pub fn Poll.current(self) -> Text { current_ranking(@boss) }
@@ -31,9 +20,9 @@ pub fn vote(readers: [TestClient], text: Str) {
   }
 }
 
-// Starts a trial of "friends".
+// Starts a trial of "close".
 pub fn Poll.begin(self, plan: Str, percent: Int = 100, by: TestClient? = none) -> Run {
-  begun = begin_planned(by else @boss, "friends", percent, plan)
+  begun = begin_planned(by else @boss, "close", percent, plan)
   expect begun.status() == 201
   Run(@boss, begun)
 }

@@ -5,8 +5,9 @@ import server/scenarios { TestClient, anonymous, wait }
 import server/two_worlds
 import ./scenes {
   begin_planned, begin_trial, follow, manager, open_page, publish, react, react_to_text,
-  set_percent, sign_up, Town, with_server,
+  set_percent, sign_up, with_server,
 }
+import ./town { Town }
 
 with scenarios
 

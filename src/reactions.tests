@@ -2,8 +2,9 @@ import tasks
 import server/scenarios
 import ./scenes {
   define_ranking, follow, manager, open_page, publish, react, react_to_text, set_current, sign_up,
-  texts_on, Town, with_server,
+  texts_on, with_server,
 }
+import ./town { Town }
 
 with scenarios
 

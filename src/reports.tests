@@ -4,9 +4,10 @@ import server/scenarios {
 }
 import ./scenes {
   begin_trial, follow, open_page, preference_at, publish, react_to_text, set_current, sign_up,
-  texts_on, Town, with_server,
+  texts_on, with_server,
 }
 import ./state { Credit, Reaction, Trial }
+import ./town { Town }
 
 with scenarios
 

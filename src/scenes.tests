@@ -111,33 +111,6 @@ pub fn Run.wait_until(self, after: Duration) {
   wait(@started_at + after - Clock.now() + 1ms)  // `wait` rounds down.
 }
 
-// Sets up two rankings that disagree. The current one, "newest", prefers the posts "new 2" and
-// "new 1". The ranking "close" prefers "close 2" and "close 1", for any reader who is added here.
-pub data Town { boss: TestClient, friend: TestClient, stranger: TestClient }
-
-pub fn Town.new() -> Town {
-  town = Town { boss: manager(), friend: sign_up("friend"), stranger: sign_up("stranger") }
-  _ = define_ranking(town.boss, "close", 0, 1, 0)
-  for text in ["close 1", "close 2"] { _ = publish(town.friend, text) }
-  for text in ["new 1", "new 2"] { _ = publish(town.stranger, text) }
-  town
-}
-
-pub fn Town.add_reader(self, name: Str) -> TestClient {
-  reader = sign_up(name)
-  @introduce(reader)
-  reader
-}
-
-pub fn Town.introduce(self, reader: TestClient) {
-  for author in [@friend, @stranger] { follow(reader, author) }
-  follow(@friend, reader)
-}
-
-pub fn Town.try_close(self, percent: Int) -> Run {
-  Run(@boss, begin_trial(@boss, "close", percent))
-}
-
 // Reads a list `limit` items at a time, and returns these fields of each item.
 pub fn read_in_parts(client: TestClient, path: Str, fields: [Str], limit: Int = 2) -> List<Text> {
   var items = List<Text>(), from = ""

@@ -62,9 +62,9 @@ test "a page is blended by what the plan says at its time, however late the job 
     poll = Poll()
     run = poll.begin(`{"seconds":60,"steps":[{"at":30,"percent":100}]}`, 1)
     move_clock(30s)
-    vote(poll.readers[..4], "old")
+    vote(poll.readers[..4], "close 1")
     move_clock(30s)
-    for reader in poll.readers[4..] { expect texts_on(open_page(reader)) == ["new", "old"] }
+    for reader in poll.readers[4..] { expect texts_on(open_page(reader)) == ["new 1", "close 1"] }
     expect run.report().int_at("readers") == 4 and run.report().int_at("wins") == 4
   })
 }

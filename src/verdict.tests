@@ -35,8 +35,8 @@ test "a verdict has the report's numbers" with scenarios {
   with_server(() => {
     poll = Poll()
     run = poll.begin("\{\"seconds\":4,\"adopt\":true,\"min_votes\":{min_votes}}")
-    vote(poll.readers[..fans], "old")
-    vote(poll.readers[..critics], "new")
+    vote(poll.readers[..fans], "close 1")
+    vote(poll.readers[..critics], "new 1")
     for reader in poll.readers.last_items(silent) { _ = open_page(reader) }
     expect has_no_verdict(run.report())
 
@@ -58,26 +58,26 @@ test "reactions in the grace count, and later ones only move the report" with sc
     (boss, readers) = (poll.boss, poll.readers)
     run = poll.begin(`{"seconds":3,"grace":5}`)
     pages = readers[..8].map(reader => open_page(reader))
-    for i in 0..5 { _ = react_to_text(readers[i], pages[i], "old") }
+    for i in 0..5 { _ = react_to_text(readers[i], pages[i], "close 1") }
 
     run.wait_until(5s)
     expect run.time_of(run.report(), "trial.ended_at") == 3s and has_no_verdict(run.report())
-    expect is_refused(begin_trial(boss, "friends", 100), "awaiting_verdict")
-    expect is_refused(set_current(boss, "friends"), "awaiting_verdict")
+    expect is_refused(begin_trial(boss, "close", 100), "awaiting_verdict")
+    expect is_refused(set_current(boss, "close"), "awaiting_verdict")
     expect is_refused(set_percent(boss, run.id, 100), "ended")
-    _ = react_to_text(readers[5], pages[5], "old")
+    _ = react_to_text(readers[5], pages[5], "close 1")
     plain = open_page(readers[8])
-    expect texts_on(plain) == ["new", "old"]
-    _ = react_to_text(readers[8], plain, "new")
+    expect texts_on(plain) == ["new 1", "close 1"]
+    _ = react_to_text(readers[8], plain, "new 1")
 
     run.wait_until(10s)
-    _ = react_to_text(readers[6], pages[6], "new")
+    _ = react_to_text(readers[6], pages[6], "new 1")
     report = run.report()
     expect summary(report) == "proposed: 8 = 6 + 0 + 2"
     expect run.time_of(report, "trial.verdict.decided_at") == 8s
     live = ["wins", "losses", "ties", "p_value", "winner"].map(name => report.json_at(name))
     expect live.join(" ") == "6 1 1 0.125 null"
-    expect begin_trial(boss, "friends", 100).status() == 201
+    expect begin_trial(boss, "close", 100).status() == 201
   })
 }
 
@@ -85,10 +85,10 @@ test "a refusal in the grace gives the verdict's time" with scenarios {
   with_server(() => {
     poll = Poll(0)
     run = poll.begin(`{"seconds":2,"grace":4}`)
-    expect is_refused(begin_trial(poll.boss, "friends", 100), "trial_running")
+    expect is_refused(begin_trial(poll.boss, "close", 100), "trial_running")
 
     run.wait_until(4s)
-    refusals = [begin_trial(poll.boss, "friends", 100), set_current(poll.boss, "friends")]
+    refusals = [begin_trial(poll.boss, "close", 100), set_current(poll.boss, "close")]
 
     run.wait_until(8s)
     report = run.report()
@@ -99,7 +99,7 @@ test "a refusal in the grace gives the verdict's time" with scenarios {
       expect refusal.text_at("message").contains(report.text_at("trial.verdict.decided_at"))
     }
 
-    expect begin_trial(poll.boss, "friends", 100).status() == 201
+    expect begin_trial(poll.boss, "close", 100).status() == 201
   })
 }
 
@@ -113,9 +113,9 @@ test "a refusal only advises ending a trial that's still running" with scenarios
     verdict_time = run.started_at + 100s * due
     for now in 0..due {
       for refusal in [
-        begin_trial(boss, "friends", 100),
-        begin_planned(boss, "friends", 100, `{"seconds":1}`),
-        set_current(boss, "friends"),
+        begin_trial(boss, "close", 100),
+        begin_planned(boss, "close", 100, `{"seconds":1}`),
+        set_current(boss, "close"),
       ] {
         (code, message) = (refusal.text_at("error"), refusal.text_at("message"))
         expect refusal.status() == 409
@@ -130,7 +130,7 @@ test "a refusal only advises ending a trial that's still running" with scenarios
       if is_job_late { move_clock(100s) } else { run.wait_until(100s * (now + 1)) }
     }
 
-    expect begin_trial(boss, "friends", 100).status() == 201
+    expect begin_trial(boss, "close", 100).status() == 201
     expect time_at(run.report(), "trial.verdict.decided_at") == verdict_time
     expect run.report().text_at("trial.verdict.result") == "inconclusive"
   })
@@ -140,7 +140,7 @@ test "ending a planned trial stops it at once" with scenarios {
   with_server(() => {
     poll = Poll()
     run = poll.begin(`{"seconds":4,"adopt":true}`)
-    vote(poll.readers[..6], "old")
+    vote(poll.readers[..6], "close 1")
     ended = run.end()
     expect ended.text_at("verdict.decided_at") == ended.text_at("ended_at")
 
@@ -154,7 +154,7 @@ test "a trial that's stopped in its grace keeps its end" with scenarios {
   with_server(() => {
     poll = Poll()
     run = poll.begin(`{"seconds":4,"grace":60,"min_votes":7,"adopt":true}`)
-    vote(poll.readers[..6], "old")
+    vote(poll.readers[..6], "close 1")
     if each(false, true) { run.wait_until(6s) } else { move_clock(6s) }
 
     ended = run.end()
@@ -169,15 +169,15 @@ test "a request that comes ahead of a late job doesn't change the verdict" with 
   with_server(() => {
     poll = Poll()
     run = poll.begin(`{"seconds":4,"grace":1}`)
-    vote(poll.readers[..6], "old")
+    vote(poll.readers[..6], "close 1")
     page = open_page(poll.readers[6])
     move_clock(5s)
     expect has_no_verdict(run.report())
 
     match each(0..4) {
-      0 => expect react_to_text(poll.readers[6], page, "new").status() == 204
+      0 => expect react_to_text(poll.readers[6], page, "new 1").status() == 204
       1 => expect run.end().status() == 200
-      2 => expect begin_trial(poll.boss, "friends", 100).status() == 201
+      2 => expect begin_trial(poll.boss, "close", 100).status() == 201
       else => expect set_current(poll.boss, "newest").status() == 200
     }
 
@@ -189,11 +189,11 @@ test "a request that comes ahead of a late job doesn't change the verdict" with 
 test "a trial with no plan gets no verdict" with scenarios {
   with_server(() => {
     poll = Poll()
-    run = Run(poll.boss, begin_trial(poll.boss, "friends", 100))
-    vote(poll.readers[..6], "old")
+    run = Run(poll.boss, begin_trial(poll.boss, "close", 100))
+    vote(poll.readers[..6], "close 1")
     ended = run.end()
     expect ended.json_at("plan") == "null" and ended.json_at("verdict") == "null"
     expect preference_at(run.report(), "preference") == "1.0000 0.5407 1.0000"
-    expect begin_trial(poll.boss, "friends", 100).status() == 201
+    expect begin_trial(poll.boss, "close", 100).status() == 201
   })
 }
