@@ -1,8 +1,44 @@
 import json
-import server/scenarios { anonymous, kill, start, TestClient }
-import ./scenes { enter, manager, read_in_parts, restart_as, sign_up, with_server }
+import server/scenarios { anonymous, day, kill, move_clock, start, TestClient }
+import ./scenes { enter, manager, open_page, read_in_parts, restart_as, sign_up, with_server }
 
 with scenarios
+
+test "a member keeps their 20 newest sessions, and logging out ends just one" {
+  with_server(() => {
+    joined = sign_up("ann")
+    sessions = List.filled_by(20, _ => scenes.log_in("ann"))
+    expect joined.get("/following").status() == 401
+    for session in sessions { expect session.get("/following").status() == 200 }
+
+    expect sessions[19].post("/logout", "").status() == 204
+    expect sessions[19].get("/following").status() == 401
+    for session in sessions[..19] { expect session.get("/following").status() == 200 }
+  })
+}
+
+test "a token lasts 30 days, even if it's in use" {
+  with_server(() => {
+    ann = sign_up("ann")
+    move_clock(30 * day - 1m)
+    expect ann.get("/following").status() == 200
+    move_clock(2m)
+    expect ann.get("/following").status() == 401
+  })
+}
+
+test "a dismissed manager can't retry a key that they used as a manager" {
+  with_server(() => {
+    (boss, ann) = (manager(), sign_up("ann"))
+    expect boss.put("/managers/ann", "").status() == 204
+    _ = open_page(ann.with_header("idempotency-key", "k"))
+    expect boss.delete("/managers/ann").status() == 204
+
+    retry = ann.with_header("idempotency-key", "k").post("/pages?", "")
+    expect retry.status() == 409 and retry.text_at("error") == "role_lowered"
+    _ = open_page(ann.with_header("idempotency-key", "new"))
+  })
+}
 
 test "joining under someone's address doesn't get a stranger appointed" {
   with_server(() => {

@@ -4,8 +4,8 @@ import server/scenarios {
   TestClient, becomes_true, consistently, day, kill, main_host, move_clock, start,
 }
 import ./scenes {
-  define_ranking, follow, manager, open_page, publish, react, set_current, set_percent, sign_up,
-  texts_on, with_server,
+  define_ranking, follow, manager, open_page, publish, react, reader_of_two, set_current,
+  set_percent, sign_up, texts_on, with_server,
 }
 import ./state { PostText }
 import ./town { Town }
@@ -32,8 +32,8 @@ test "a page has the posts of those whom the reader follows, newest first to beg
 
 test "a page is in the current ranking's order" {
   with_server(() => {
-    (boss, ann, bo, cy) = (manager(), sign_up("ann"), sign_up("bo"), sign_up("cy"))
-    for author in [bo, cy] { follow(ann, author) }
+    boss = manager()
+    (ann, bo, cy) = reader_of_two()
     follow(bo, ann)
     _ = publish(bo, "a friend's")
     _ = publish(cy, "a stranger's")
@@ -42,6 +42,39 @@ test "a page is in the current ranking's order" {
     _ = define_ranking(boss, "close", 0, 1, 0)
     _ = set_current(boss, "close")
     expect texts_on(open_page(ann)) == ["a friend's", "a stranger's"]
+  })
+}
+
+test "scores that are equal by the table may not tie, since each signal is rounded" {
+  with_server(() => {
+    boss = manager()
+    (ann, bo, cy) = reader_of_two()
+    _ = define_ranking(boss, "mixed", 0, 3, 1)
+    _ = set_current(boss, "mixed")
+    first = publish(cy, "first")
+    expect react(ann, open_page(ann), first).status() == 204
+    post = publish(bo, "old")
+    _ = publish(cy, "new")
+
+    // With ten reactions, "old" scores 10/20, and "new" scores 3 * 1/6, which is rounded down.
+    for i in 0..10 {
+      expect texts_on(open_page(ann)) == ["new", "old"]
+      fan = sign_up("fan{i}")
+      follow(fan, bo)
+      expect react(fan, open_page(fan), post).status() == 204
+    }
+
+    expect texts_on(open_page(ann)) == ["old", "new"]
+  })
+}
+
+test "a request for a page ignores a body, and an unknown name in its URL" {
+  with_server(() => {
+    (ann, bo, cy) = reader_of_two()
+    for (author, text) in [(cy, "c1"), (bo, "b1"), (bo, "b2")] { _ = publish(author, text) }
+    for page in [ann.post("/pages", `{"size": 1}`), ann.post("/pages?per-author=1", "")] {
+      expect page.status() == 201 and texts_on(page) == ["b2", "b1", "c1"]
+    }
   })
 }
 
@@ -168,6 +201,18 @@ test "scrolling on repeats no post, even when new ones arrive" {
 
     expect texts_on(open_page(ann, "size=2")) == ["5", "4"]
     expect bo.post("/pages?after={first.text_at("id")}", "").status() == 404
+  })
+}
+
+test "scrolling on twice from one page gives the same posts" {
+  with_server(() => {
+    (ann, bo, cy) = reader_of_two()
+    for (author, text) in [(cy, "c1"), (bo, "b1"), (bo, "b2")] { _ = publish(author, text) }
+    first = open_page(ann, "size=1")
+    expect texts_on(first) == ["b2"]
+    for _ in 0..2 {
+      expect texts_on(open_page(ann, "size=1&after={first.text_at("id")}")) == ["b1"]
+    }
   })
 }
 

@@ -2,8 +2,8 @@
 import tasks
 import server/scenarios { Reply, TestClient, kill, start }
 import ./scenes {
-  begin_trial, follow, open_page, publish, react, react_to_text, Run, set_current, sign_up,
-  texts_on, with_server,
+  begin_trial, follow, open_page, publish, react, react_to_text, reader_of_two, Run, set_current,
+  sign_up, texts_on, with_server,
 }
 import ./town { Town }
 
@@ -192,5 +192,16 @@ test "a feed that one author fills can be scrolled to its end, a post at a time"
     }
 
     expect shown(page) == ""
+  })
+}
+
+test "a limit doesn't reach past the 500 newest posts" {
+  with_server(() => {
+    (ann, bo, cy) = reader_of_two()
+    _ = publish(cy, "c1")
+    for number in 1..500 { _ = publish(bo, "b{number}") }
+    expect shown(open_page(ann, "per_author=1")) == "b499 c1"
+    _ = publish(bo, "b500")
+    expect shown(open_page(ann, "per_author=1")) == "b500"
   })
 }

@@ -1,4 +1,4 @@
-import server/scenarios { anonymous, as_user, kill, set_disk_fault, start }
+import server/scenarios { anonymous, as_user, kill, set_disk_fault, start, wait }
 import ./scenes { enter_with, publish, sign_up, with_server }
 
 with scenarios
@@ -15,6 +15,17 @@ test "a post is saved once for each idempotency key, and survives a crash" {
     kill()
     start([])
     expect ann.get("/members/ann/posts").int_at("items.size") == 1
+  })
+}
+
+test "an idempotency key lasts a day" {
+  with_server(() => {
+    ann = sign_up("ann").with_header("idempotency-key", "k")
+    first = publish(ann, "hello")
+    wait(23h)
+    expect publish(ann, "hello") == first
+    wait(3h)
+    expect publish(ann, "hello") != first
   })
 }
 

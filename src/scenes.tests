@@ -55,6 +55,13 @@ pub fn follow(reader: TestClient, author: TestClient) {
   expect reader.put("/following/{author.name}", "").status() == 204
 }
 
+// Adds ann, and bo and cy, whom she follows and who don't follow her.
+pub fn reader_of_two() -> (TestClient, TestClient, TestClient) {
+  (ann, bo, cy) = (sign_up("ann"), sign_up("bo"), sign_up("cy"))
+  for author in [bo, cy] { follow(ann, author) }
+  (ann, bo, cy)
+}
+
 pub fn open_page(reader: TestClient, query: Str = "") -> Reply {
   page = reader.post("/pages?{query}", "")
   expect page.status() == 201

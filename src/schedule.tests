@@ -1,5 +1,5 @@
 // `move_clock` makes a plan's time come before its job notices, so the next request finds it late.
-import server/scenarios { kill, move_clock, start }
+import server/scenarios { kill, move_clock, set_disk_fault, start }
 import ./poll { Poll, vote }
 import ./scenes { open_page, set_percent, texts_on, with_server }
 
@@ -76,5 +76,22 @@ test "widening goes by what the plan says at its time, however late the job is" 
     move_clock(late)
     refused = set_percent(run.boss, run.id, 60)
     expect refused.status() == 409 and refused.contains(code)
+  })
+}
+
+test "on a full disk writes are refused, and a plan waits for room and keeps its times" {
+  with_server(() => {
+    poll = Poll(1)
+    run = poll.begin(`{"seconds":4,"grace":1}`)
+    set_disk_fault(:full)
+    expect poll.readers[0].post("/pages", "").status() == 507 and run.end().status() == 507
+    run.wait_until(1m)
+    expect run.report().json_at("trial.ended_at") == "null"
+
+    set_disk_fault(:ok)
+    run.wait_until(2m)
+    report = run.report()
+    expect run.time_of(report, "trial.ended_at") == 4s
+    expect run.time_of(report, "trial.verdict.decided_at") == 5s
   })
 }

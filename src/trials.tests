@@ -47,6 +47,19 @@ test "a running trial holds off other trials, and changes of the current ranking
   })
 }
 
+test "an unknown ranking is refused before a running trial is" {
+  with_server(() => {
+    boss = manager()
+    expect begin_planned(boss, "newest", 10, `{"seconds": 600}`).status() == 201
+    for refusal in [begin_trial(boss, "cold", 10), set_current(boss, "cold")] {
+      expect refusal.status() == 400 and refusal.text_at("error") == "unknown_ranking"
+    }
+
+    held_off = set_current(boss, "newest")
+    expect held_off.status() == 409 and held_off.text_at("error") == "trial_running"
+  })
+}
+
 test "a trial needs a manager, and a ranking that exists" {
   with_server(() => {
     (boss, ann) = (manager(), sign_up("ann"))
