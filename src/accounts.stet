@@ -39,8 +39,7 @@ pub fn name_of(everyone: members.Members, id: MemberId) -> Text {
 fn join(_: Anyone<NoLimit>, request: Request) -> Response {
   login = members.login_in(request, "name")
   members.sign_up_and_log_in(request, login, database, (Draft { state, .. }, member) => {
-    room.check(state, 503)
-    state.room.members += 1
+    room.count_new_member(edit state)
     member.to_member().to_response()
   })
 }

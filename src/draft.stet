@@ -65,7 +65,7 @@ pub spec fn Limit.fits(self, post: Str, picks: [Pick]) -> Bool {
   not is_taken(picks, post) and @posts_by(@authors.get(post), picks) < @per_author
 }
 
-fn Limit.has_room_for(self, post: Str, picks: [Pick]) -> Bool {
+fn Limit.allows(self, post: Str, picks: [Pick]) -> Bool {
   claim result == @fits(post, picks)
 
   author = @authors.get(post)
@@ -127,7 +127,7 @@ pub fn draft(current: [Text], proposed: [Text], size: Size, limit: Limit, coins:
     }
 
     edit at = passed[Int(picker)]
-    at += order[at..].find_where(post => limit.has_room_for(post, picks)) else break
+    at += order[at..].find_where(post => limit.allows(post, picks)) else break
     picks.push(Pick { post: order[at], picker })
   }
 

@@ -13,7 +13,7 @@ import ./draft { Limit, Side }
 import ./enrollment
 import ./posts { PostView }
 import ./ranking { Candidate }
-import ./room
+import ./room { StoreMemory }
 import ./schedule
 import ./state { database, MemberId, Page, PageId, PostId, State, Trial, TrialId }
 
@@ -80,7 +80,7 @@ fn serve(caller: SignedIn<Text>, request: Request, wanted: Wanted) -> Response {
   }
 
   room.pace_page()
-  has_memory = room.has_spare_memory()
+  memory = room.store_memory()
   kept = database.write(request, caller, (state, tx) => {
     // The receipt is for the page that this change saved, as it was asked for.
     claim if succeeds {
@@ -89,7 +89,7 @@ fn serve(caller: SignedIn<Text>, request: Request, wanted: Wanted) -> Response {
 
     schedule.catch_up(edit state, edit tx)
     prove state.is_on_schedule(tx.now)
-    Created(Receipt { id: add_page(edit state, edit tx, wanted, has_memory) }).respond()
+    Created(Receipt { id: add_page(edit state, edit tx, wanted, memory) }).respond()
   })
 
   receipt = json.decode<Receipt>(kept.bytes() else panic("a receipt has no secret"))
@@ -122,7 +122,7 @@ fn reply_with_new(
   Created(view_saved(state, everyone, viewer, id)).respond()
 }
 
-fn add_page(edit state: State, edit tx: Tx, wanted: Wanted, has_memory: Bool) -> PageId {
+fn add_page(edit state: State, edit tx: Tx, wanted: Wanted, memory: StoreMemory) -> PageId {
   // The page is composed as it was asked for, from all that's on offer, with coins tossed for it.
   claim before compose(_, _, asked, offered, coins, _) {
     asked == wanted
@@ -137,15 +137,24 @@ fn add_page(edit state: State, edit tx: Tx, wanted: Wanted, has_memory: Bool) ->
     last compose returned page and state.saved_page(tx.user_id, result) == page
   }
 
+  // A reader in the running trial gets a blended page, unless there's no room to count them.
+  claim if succeeds
+      and (old state).running_trial() is some((id, trial))
+      and enrollment.includes(id, trial.percent, tx.user_id) {
+    (state.saved_page(tx.user_id, result)?.trial == id)
+      == (room.can_count_reader(old state, memory)
+        or (old state).participants.has((id, tx.user_id)))
+  }
+
   claim if succeeds and (old state).counts_every_credit() { state.counts_every_credit() }
   claim if succeeds and (old state).keeps_its_readers() { state.keeps_its_readers() }
   claim identical(state.trials, old state.trials) and tx.now == old tx.now
   claim if (old state).is_on_schedule(tx.now) { state.is_on_schedule(tx.now) }
 
   id = tx.new_id()
-  has_room = has_memory and state.has_room()
+  enrolled = trial_for(state, tx.user_id, memory)
   offered = on_offer(state, tx, wanted.after)
-  page = compose(state, tx, wanted, offered, draft.toss_coins(wanted.size), has_room)
+  page = compose(state, tx, wanted, offered, draft.toss_coins(wanted.size), enrolled)
   state.pages.insert((tx.user_id, id), Private(tx.user_id, page))
   if page.trial is some(trial) and not page.lineup.picks.is_empty() {
     key = (trial, tx.user_id)
@@ -188,16 +197,15 @@ fn compose(
   wanted: Wanted,
   offered: [Candidate],
   coins: [Side],
-  has_room: Bool,
+  enrolled: (TrialId, Trial)?,
 ) -> Page {
+  proved require if enrolled is some((id, trial)) { state.trials.row(id) == trial }
+
   spec asked = limit_for(wanted, offered)
   spec by_current = state.ranking(state.current_ranking).order(offered)
 
-  // A reader in the running trial gets a blended page, unless there's no room to count them.
-  claim if state.running_trial() is some((id, trial))
-      and enrollment.includes(id, trial.percent, tx.user_id) {
-    (result.trial == id) == (has_room or state.participants.has((id, tx.user_id)))
-  }
+  // The page is marked with the trial that it's blended for.
+  claim result.trial == enrolled.map(((id, _)) => id)
 
   // Each side picks by its own ranking. Outside a trial, both pick by the current one.
   claim picks_in_order(result, :current, by_current, asked)
@@ -230,7 +238,6 @@ fn compose(
   }
 
   current = state.ranking(state.current_ranking).order(offered)
-  enrolled = trial_for(state, tx.user_id, has_room)
 
   // Outside a trial the current ranking takes both sides' turns, so the page is in its order.
   proposed = if enrolled is some((_, trial)) {
@@ -248,9 +255,12 @@ fn compose(
 }
 
 // Returns the running trial, if the reader is in it, and is counted or there's room to count them.
-fn trial_for(state: State, reader: MemberId, has_room: Bool) -> (TrialId, Trial)? {
+fn trial_for(state: State, reader: MemberId, memory: StoreMemory) -> (TrialId, Trial)? {
   (id, trial) = try state.running_trial()
-  if not has_room and not state.participants.has((id, reader)) { return none }
+  if not room.can_count_reader(state, memory) and not state.participants.has((id, reader)) {
+    return none
+  }
+
   if enrollment.includes(id, trial.percent, reader) { (id, trial) } else { none }
 }
 

@@ -70,7 +70,7 @@ fn main() {
   with saved_state.Store = saved_state_disk.open(database) {
     posts.complete_timelines()
     first_manager.set_up()
-    room.measure()
+    room.save_share_and_member_count()
 
     // Up to four cores serve requests. They share what's provided above, and each has its own
     // copy of anything that's created inside this call.

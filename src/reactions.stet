@@ -31,7 +31,7 @@ fn save(edit state: State, tx: Tx, id: PageId, post: PostId) {
   claim succeeds
     == (named is some(served)
       and draft.is_taken(served.lineup.picks, post)
-      and ((old state).has_room() or (old state).reactions.has((tx.user_id, post))))
+      and (room.rows_have_room(old state) or (old state).reactions.has((tx.user_id, post))))
 
   // Their first reaction to a post is saved with the page that they named, which by the rules
   // decides its credit. Another changes nothing, whichever page it names.

@@ -10,6 +10,7 @@ import ./draft { Lineup, Side }
 import ./enrollment { Percent }
 import ./plan { Plan }
 import ./ranking { Ranking }
+import ./room
 import ./verdict { result_of, Verdict }
 
 // A manager has this role or a higher one, and other members have 0.
@@ -118,7 +119,7 @@ pub ReactionIndexes is store.Indexes<(MemberId, PostId), Reaction> {
   }
 }
 
-// Each start sets these. `bytes` is how much memory the rows may take, or none for no limit.
+// room.stet keeps these. `bytes` is how much memory the rows may take, or none for no limit.
 // `members` is how many there are, since the library doesn't say.
 pub data Room { bytes: Size? = none, members: Size = 0 }
 
@@ -162,19 +163,6 @@ pub type State {
 pub State is store.Tables
 
 pub const database = saved_state.Database<State>.new()
-
-// About how much memory is taken by the rows that members add. The process's own figure won't do,
-// as it includes the disk tables' caches, and doesn't say how much more those will want. A member's
-// cost includes one session that's in use.
-pub fn State.bytes_in_rows(self) -> i128 {
-  950 * i128(@room.members)
-    + 60 * i128(@timelines.size())
-    + 50 * i128(@follows.size())
-    + 100 * i128(@participants.size())
-    + 500 * i128(@reactions.size())
-}
-
-pub fn State.has_room(self) -> Bool { @bytes_in_rows() < (@room.bytes else return true) }
 
 pub fn State.post(self, id: PostId) -> Post { @posts.get(id) else panic("a post is never removed") }
 

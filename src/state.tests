@@ -245,7 +245,7 @@ test "nobody adds to memory once the rows have had their share of it" {
   var before = with_anns_pages()
   before.follows.put(("ann", "bo"), Moment.epoch())
   (spare, kind) = (each(0, 1), each(0..5))
-  before.room.bytes = Size(before.bytes_in_rows() + spare)
+  before.room.bytes = Size(room.bytes_in_rows(before) + spare)
   is_allowed = allows(before, "ann", state => match kind {
     0 => state.room.members += 1
     1 => state.put_post("p", post_by("ann"))

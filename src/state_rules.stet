@@ -8,7 +8,7 @@ pub State is saved_state.Stored {
   // saved. The rules that have a `proved require` are also proved of every route and job.
   fn rules(before: State, after: State, edit tx: Tx) {
     // A new table won't compile until it's listed here. If members can add to it, and it's in
-    // memory, it belongs in `bytes_in_rows` too.
+    // memory, it belongs in `room.bytes_in_rows` too.
     State {
       posts,
       timelines: _,
@@ -142,7 +142,8 @@ pub State is saved_state.Stored {
       "nobody adds to memory once the rows have had their share of it",
       tx.user_id == ""
         or (after.room.bytes == before.room.bytes
-          and (before.has_room() or after.bytes_in_rows() <= before.bytes_in_rows())),
+          and (room.rows_have_room(before)
+            or room.bytes_in_rows(after) <= room.bytes_in_rows(before))),
     )
     proved require kept_room
 
