@@ -9,7 +9,7 @@ import server/verbs { HasRole, Verbs }
 import ./paging { Listing }
 import ./room
 import ./schedule
-import ./state { database, first_manager_role, manager_role, MemberId }
+import ./state { database, first_manager_role, for_each_member, manager_role, MemberId }
 
 pub fn add_routes(edit router: http.Router<Text>) {
   router.write("POST /logout", log_out)
@@ -67,18 +67,16 @@ fn list_managers(
   })
 }
 
-// Members have no index by role, so this looks at them all, a few at a time. It returns a table to
-// be sent in parts as the saved ones are.
+// Returns a table, to be sent in parts as the saved ones are.
 fn managers_among(everyone: members.Members) -> store.Table<MemberId, ManagerView> {
-  var managers = store.Table<MemberId, ManagerView>(), after = ""
-  loop {
-    part = everyone.list(after, 200)
-    for Member { id, name, role, .. } in part.items.filter(it => it.role >= manager_role) {
+  var managers = store.Table<MemberId, ManagerView>()
+  for_each_member(everyone, (Member { id, name, role, .. }) => {
+    if role >= manager_role {
       managers.insert(id, ManagerView { id, name, first: role >= first_manager_role })
     }
+  })
 
-    after = part.next else return managers
-  }
+  managers
 }
 
 fn appoint(caller: Staff<Text>, request: Request, name: Str) -> Response {

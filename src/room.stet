@@ -9,10 +9,9 @@ import error
 import runtime
 import tasks
 import server/config
-import server/members
 import server/rate
 import server/rules
-import ./state { database, Room, State }
+import ./state { database, for_each_member, Room, State }
 
 // 1. The rows' share. The store alone would let them take three quarters of memory, but pages then
 // fill the disk tables' caches, which never shrink, and every request is refused.
@@ -50,17 +49,9 @@ pub fn save_share_and_member_count() {
 }
 
 fn measure() -> Room {
-  limit = runtime.read(:memory_limit)
-  Room { bytes: limit.map(it => share_of(Size(it))), members: count(database.members()) }
-}
-
-fn count(everyone: members.Members) -> Size {
-  var total = 0, after = ""
-  loop {
-    part = everyone.list(after, 200)
-    total += part.items.size
-    after = part.next else return total
-  }
+  var members = 0
+  for_each_member(database.members(), _ => members += 1)
+  Room { bytes: runtime.read(:memory_limit).map(it => share_of(Size(it))), members }
 }
 
 // Call it before adding a row. It fails as the store does when memory is full.

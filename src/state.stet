@@ -23,6 +23,17 @@ pub fn is_a_manager(everyone: members.Members, id: MemberId?) -> Bool {
   id is some(known) and everyone.get(known) is some(member) and member.role >= manager_role
 }
 
+// The library has no count of members, and no index by role. This looks at them all, a few at a
+// time, in the order that they joined.
+pub fn for_each_member(everyone: members.Members, visit: fn(members.Member)) {
+  var after = ""
+  loop {
+    part = everyone.list(after, 200)
+    for member in part.items { visit(member) }
+    after = part.next else return
+  }
+}
+
 // Ids come from `tx.new_id()`, so a later one sorts after an earlier one.
 pub type PostId = Text
 pub type PageId = Text
