@@ -82,6 +82,12 @@ def each(items, work):
         return list(pool.map(work, items))
 
 
+def address_for(number):
+    """Where that member joins from, since each address may only have so many sign-ups."""
+    group = number // 500
+    return f"127.0.{1 + group // 250}.{1 + group % 250}"
+
+
 def join(name, source="127.0.0.1"):
     login = {"name": name, "password": PASSWORD}
     return call("join", None, "POST", "/join", login, [200], source)["token"]

@@ -8,7 +8,9 @@ import sys
 import tempfile
 import threading
 
-from built_server import PASSWORD, call, each, join, manager, open_page, running, send, status_of
+from built_server import (
+    PASSWORD, address_for, call, each, join, manager, open_page, running, send, status_of,
+)
 
 numbers, is_full = itertools.count(), threading.Event()
 
@@ -16,9 +18,8 @@ numbers, is_full = itertools.count(), threading.Event()
 def try_join():
     """Returns the reply's status, and the new member's name and token."""
     number = next(numbers)
-    address = f"127.0.{1 + number // 500 // 250}.{1 + number // 500 % 250}"  # Each has a limit.
     login = {"name": f"m{number}", "password": PASSWORD}
-    status, reply = send("join", None, "POST", "/join", login, address)
+    status, reply = send("join", None, "POST", "/join", login, address_for(number))
     return status, login["name"], reply.get("token")
 
 

@@ -9,7 +9,7 @@ import tempfile
 import time
 from datetime import datetime
 
-from built_server import call, each, join, manager, open_page, print_times, running
+from built_server import address_for, call, each, join, manager, open_page, print_times, running
 
 MEMORY, READERS = "48M", 500
 STEPS = [{"at": 120 + 3 * n, "percent": 91 + n} for n in range(10)]
@@ -39,7 +39,7 @@ def fill():
         call("post", token, "POST", "/posts", {"text": text})
 
     def add_reader(number):
-        token = join(f"m{number}", f"127.0.1.{1 + number // 500}")
+        token = join(f"m{number}", address_for(number))
         for reader, author in [(token, "bo"), (token, "cy"), (bo, f"m{number}")]:
             call("follow", reader, "PUT", f"/following/{author}")
         return token

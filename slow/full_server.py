@@ -11,7 +11,9 @@ import tempfile
 import time
 from collections import Counter
 
-from built_server import PASSWORD, call, each, join, manager, open_page, running, status_of
+from built_server import (
+    PASSWORD, address_for, call, each, join, manager, open_page, running, status_of,
+)
 
 LATECOMERS = 600
 
@@ -34,8 +36,7 @@ class Scene:
     @staticmethod
     def add_member(number):
         login = {"name": f"m{number}", "password": PASSWORD}
-        address = f"127.0.1.{1 + number // 500}"  # Each has a limit.
-        member = call("join", None, "POST", "/join", login, [200], address)
+        member = call("join", None, "POST", "/join", login, [200], address_for(number))
         assert status_of(member["token"], "PUT", "/following/bo") == 204
         return member["id"], member["token"]
 

@@ -6,7 +6,9 @@ Usage: slow/largest.py PROGRAM. It takes a few minutes.
 import sys
 import tempfile
 
-from built_server import call, each, join, manager, open_page, print_times, react, running
+from built_server import (
+    address_for, call, each, join, manager, open_page, print_times, react, running,
+)
 
 FOLLOWS, POSTS, PAGES, SCROLL, LIMITED = 5_000, 50_000, 10_000, 501, 500
 
@@ -22,8 +24,7 @@ def scroll_to_end(label, reader, query):
 
 def run():
     boss = manager()
-    # Sign-ups are limited for each address.
-    members = each(range(FOLLOWS + 2), lambda n: join(f"m{n}", f"127.0.1.{1 + n // 500}"))
+    members = each(range(FOLLOWS + 2), lambda n: join(f"m{n}", address_for(n)))
     reader, star, *others = members
     weights = {"name": "mixed", "freshness": 1, "closeness": 50, "popularity": 100}
     call("manage", boss, "POST", "/rankings", weights)
