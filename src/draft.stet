@@ -54,18 +54,18 @@ pub fn Lineup.picker_of(self, post: Str) -> Side? {
 pub spec fn is_taken(picks: [Pick], post: Str) -> Bool { picks.any(pick => pick.post == post) }
 
 // The most posts that a page may have by one author, and who wrote each post on offer.
-pub data Limit { per_author: Size, authors: Map<Text, Text> }
+pub data AuthorLimit { per_author: Size, authors: Map<Text, Text> }
 
-pub spec fn Limit.posts_by(self, author: Text?, picks: [Pick]) -> Int {
+pub spec fn AuthorLimit.posts_by(self, author: Text?, picks: [Pick]) -> Int {
   picks.count(pick => @authors.get(pick.post) == author)
 }
 
 // Whether the post could be next on a page that has those picks.
-pub spec fn Limit.fits(self, post: Str, picks: [Pick]) -> Bool {
+pub spec fn AuthorLimit.fits(self, post: Str, picks: [Pick]) -> Bool {
   not is_taken(picks, post) and @posts_by(@authors.get(post), picks) < @per_author
 }
 
-fn Limit.allows(self, post: Str, picks: [Pick]) -> Bool {
+fn AuthorLimit.allows(self, post: Str, picks: [Pick]) -> Bool {
   claim result == @fits(post, picks)
 
   author = @authors.get(post)
@@ -73,14 +73,20 @@ fn Limit.allows(self, post: Str, picks: [Pick]) -> Bool {
     and picks.count(pick => @authors.get(pick.post) == author) < @per_author
 }
 
-pub spec fn best_left(order: [Text], picks: [Pick], limit: Limit) -> Text? {
+pub spec fn best_left(order: [Text], picks: [Pick], limit: AuthorLimit) -> Text? {
   order.first_where(post => limit.fits(post, picks))
 }
 
 // Fills a page of `size` posts from two orders of the same posts, or as much of it as they can.
 // `coins` says who picks first in each round of two picks. A side whose best post is over the limit
 // keeps its turn, since taking posts out afterward would leave the sides uneven.
-pub fn draft(current: [Text], proposed: [Text], size: Size, limit: Limit, coins: [Side]) -> Lineup {
+pub fn draft(
+  current: [Text],
+  proposed: [Text],
+  size: Size,
+  limit: AuthorLimit,
+  coins: [Side],
+) -> Lineup {
   require size <= 2 * coins.size
 
   // No author has more posts than the limit.

@@ -5,8 +5,8 @@ fn shown(lineup: Lineup) -> Text {
 }
 
 // Each post is by the author that its first character names.
-fn by_initial(per_author: Size, posts: [Text]) -> Limit {
-  Limit { per_author, authors: Map.of(posts, post => (post, post.first_bytes(1))) }
+fn by_initial(per_author: Size, posts: [Text]) -> AuthorLimit {
+  AuthorLimit { per_author, authors: Map.of(posts, post => (post, post.first_bytes(1))) }
 }
 
 fn unlimited(current: [Text], proposed: [Text], size: Size, coins: [Side]) -> Lineup {

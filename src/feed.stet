@@ -9,7 +9,7 @@ import server/saved_state { Tx }
 import server/verbs { Verbs }
 import ./access
 import ./candidates
-import ./draft { Limit, Side }
+import ./draft { AuthorLimit, Side }
 import ./enrollment
 import ./posts { PostView }
 import ./ranking { Candidate }
@@ -51,10 +51,11 @@ pub fn view(state: State, everyone: members.Members, id: PageId, page: Page) -> 
 }
 
 type PageSize = Int where 1 <= it <= 50
+type PerAuthor = Int where 1 <= it <= 50
 
 // `after` is the page that the reader is scrolling on from. No page is longer than 50, so a
 // `per_author` of that is no limit.
-data Wanted is http.Query { size: PageSize = 20, per_author: PageSize = 50, after: PageId? }
+data PageQuery is http.Query { size: PageSize = 20, per_author: PerAuthor = 50, after: PageId? }
 
 // What the store keeps for a retry. The reply itself would be a copy of up to 50 posts.
 data Receipt is Json { id: PageId }
@@ -63,7 +64,7 @@ spec fn is_receipt_for(response: Response, id: PageId) -> Bool {
   response.bytes() is some(body) and json.means(json.unmarked(body), Receipt { id })
 }
 
-fn serve(caller: SignedIn<Text>, request: Request, wanted: Wanted) -> Response {
+fn serve(caller: SignedIn<Text>, request: Request, query: PageQuery) -> Response {
   // The reply is made for the caller, and for the page on the receipt that the store returns.
   // That's the one from the change below, or for a retry, from the first request's. A proof can't
   // see through `write`, so it takes that on trust.
@@ -84,12 +85,12 @@ fn serve(caller: SignedIn<Text>, request: Request, wanted: Wanted) -> Response {
   kept = database.write(request, caller, (state, tx) => {
     // The receipt is for the page that this change saved, as it was asked for.
     claim if succeeds {
-      last add_page(_, _, asked, _) returned id and asked == wanted and is_receipt_for(result, id)
+      last add_page(_, _, asked, _) returned id and asked == query and is_receipt_for(result, id)
     }
 
     schedule.catch_up(edit state, edit tx)
     prove state.is_on_schedule(tx.now)
-    Created(Receipt { id: add_page(edit state, edit tx, wanted, memory) }).respond()
+    Created(Receipt { id: add_page(edit state, edit tx, query, memory) }).respond()
   })
 
   receipt = json.decode<Receipt>(kept.bytes() else panic("a receipt has no secret"))
@@ -122,10 +123,10 @@ fn reply_with_new(
   Created(view_saved(state, everyone, viewer, id)).respond()
 }
 
-fn add_page(edit state: State, edit tx: Tx, wanted: Wanted, memory: StoreMemory) -> PageId {
+fn add_page(edit state: State, edit tx: Tx, query: PageQuery, memory: StoreMemory) -> PageId {
   // The page is composed as it was asked for, from all that's on offer, with coins tossed for it.
   claim before compose(_, _, asked, offered, coins, _) {
-    asked == wanted
+    asked == query
       and last on_offer returned found
       and found == offered
       and last draft.toss_coins returned tossed
@@ -153,8 +154,8 @@ fn add_page(edit state: State, edit tx: Tx, wanted: Wanted, memory: StoreMemory)
 
   id = tx.new_id()
   enrolled = trial_for(state, tx.user_id, memory)
-  offered = on_offer(state, tx, wanted.after)
-  page = compose(state, tx, wanted, offered, draft.toss_coins(wanted.size), enrolled)
+  offered = on_offer(state, tx, query.after)
+  page = compose(state, tx, query, offered, draft.toss_coins(query.size), enrolled)
   state.pages.insert((tx.user_id, id), Private(tx.user_id, page))
   if page.trial is some(trial) and not page.lineup.picks.is_empty() {
     key = (trial, tx.user_id)
@@ -169,20 +170,20 @@ fn on_offer(state: State, tx: Tx, after: PageId?) -> List<Candidate> {
   candidates.for_reader(state, tx.user_id, tx.now).filter(it => not shown.has(it.post))
 }
 
-fn limit_for(wanted: Wanted, offered: [Candidate]) -> Limit {
+fn limit_for(query: PageQuery, offered: [Candidate]) -> AuthorLimit {
   // It's the limit that was asked for, and each post has the author that it was offered with.
-  claim result.per_author == wanted.per_author
+  claim result.per_author == query.per_author
   claim every candidate in offered {
     any same in offered {
       same.post == candidate.post and result.authors.get(candidate.post) == same.author
     }
   }
 
-  Limit { per_author: wanted.per_author, authors: Map.of(offered, it => (it.post, it.author)) }
+  AuthorLimit { per_author: query.per_author, authors: Map.of(offered, it => (it.post, it.author)) }
 }
 
 // Whether each of that side's picks is the first post in `order` that fits below the higher ones.
-spec fn picks_in_order(page: Page, side: Side, order: [Text], limit: Limit) -> Bool {
+spec fn picks_in_order(page: Page, side: Side, order: [Text], limit: AuthorLimit) -> Bool {
   picks = page.lineup.picks
   every place, pick in picks {
     if pick.picker == side {
@@ -194,14 +195,14 @@ spec fn picks_in_order(page: Page, side: Side, order: [Text], limit: Limit) -> B
 fn compose(
   state: State,
   tx: Tx,
-  wanted: Wanted,
+  query: PageQuery,
   offered: [Candidate],
   coins: [Side],
   enrolled: (TrialId, Trial)?,
 ) -> Page {
   proved require if enrolled is some((id, trial)) { state.trials.row(id) == trial }
 
-  spec asked = limit_for(wanted, offered)
+  spec asked = limit_for(query, offered)
   spec by_current = state.ranking(state.current_ranking).order(offered)
 
   // The page is marked with the trial that it's blended for.
@@ -222,18 +223,18 @@ fn compose(
   }
 
   // The page has as many posts as were asked for, or else no other on offer would fit.
-  claim result.lineup.picks.size <= wanted.size
-  claim result.lineup.picks.size == wanted.size
+  claim result.lineup.picks.size <= query.size
+  claim result.lineup.picks.size == query.size
     or every candidate in offered { not asked.fits(candidate.post, result.lineup.picks) }
 
   // No author has more posts on it than were asked for.
   claim every author: Text {
-    asked.posts_by(author, result.lineup.picks) <= wanted.per_author
+    asked.posts_by(author, result.lineup.picks) <= query.per_author
   }
 
   // A limit never ends a scroll early, and without one, a short page is the end.
   claim result.lineup.picks.is_empty() == offered.is_empty()
-  claim if result.lineup.picks.size < wanted.size <= wanted.per_author {
+  claim if result.lineup.picks.size < query.size <= query.per_author {
     every candidate in offered { draft.is_taken(result.lineup.picks, candidate.post) }
   }
 
@@ -248,9 +249,9 @@ fn compose(
 
   Page {
     served_at: tx.now,
-    previous: wanted.after,
+    previous: query.after,
     trial: enrolled.map(((id, _)) => id),
-    lineup: draft.draft(current, proposed, wanted.size, limit_for(wanted, offered), coins),
+    lineup: draft.draft(current, proposed, query.size, limit_for(query, offered), coins),
   }
 }
 

@@ -153,7 +153,7 @@ test "an open trial is against the current ranking" {
 
 // A page of Ann's, on which the proposed ranking picked "p" and the current one picked "q".
 fn anns_page(served_at: Moment = Moment.epoch(), trial: TrialId? = none) -> Private<Page> {
-  limit = draft.Limit { per_author: 2, authors: Map.of_pairs([("p", "bo"), ("q", "bo")]) }
+  limit = draft.AuthorLimit { per_author: 2, authors: Map.of_pairs([("p", "bo"), ("q", "bo")]) }
   Private("ann", Page {
     served_at,
     previous: none,
