@@ -1,53 +1,23 @@
 // The routes that serve a reader's pages. Each page is saved before it's sent, and never changes.
-import error
 import json { Json }
 import server/http { Created, Reply, Request, Response, SignedIn }
-import server/jobs
 import server/members
 import server/private_rows { Private }
 import server/saved_state { Tx }
 import server/verbs { Verbs }
 import ./access
-import ./candidates
 import ./draft { AuthorLimit, Side }
 import ./enrollment
-import ./posts { PostView }
+import ./page_view { PageView, view_saved }
 import ./ranking { Candidate }
 import ./room { StoreMemory }
 import ./schedule
-import ./state { database, MemberId, Page, PageId, PostId, State, Trial, TrialId }
+import ./scroll
+import ./state { database, MemberId, Page, PageId, State, Trial, TrialId }
 
 pub fn add_routes(edit router: http.Router<Text>) {
   router.write("POST /pages", serve)
   router.read("GET /pages/:id", show)
-  router.background(() => {
-    jobs.when_due(database, state => state.pages.times(it => it.expires), forget)
-  })
-}
-
-// A reader isn't told who picked what, since that could sway them.
-pub data PageView is Json { id: PageId, served_at: Moment, posts: List<PostView> }
-
-// Whether it has just that page's posts, in the page's order, each with its own text. This fixes
-// all but the page's id, so claims say it in place of calling `view`, which reads the disk.
-spec fn PageView.shows(self, page: Page, state: State, everyone: members.Members) -> Bool {
-  @served_at == page.served_at
-    and @posts.size == page.lineup.picks.size
-    and every place, shown in @posts {
-      shown.id == page.lineup.picks[place].post
-        and state.posts.row(shown.id) is some(post)
-        and shown.text == post.text
-        and shown.posted_at == post.posted_at
-        and shown.author == everyone.get(post.author)?.name
-        and shown.reactions == state.saved_reactions(shown.id)
-    }
-}
-
-pub fn view(state: State, everyone: members.Members, id: PageId, page: Page) -> PageView {
-  claim result.id == id and result.shows(page, state, everyone)
-
-  shown = page.lineup.picks.map(pick => posts.view(state, everyone, pick.post))
-  PageView { id, served_at: page.served_at, posts: shown }
 }
 
 type PageSize = Int where 1 <= it <= 50
@@ -127,7 +97,7 @@ fn add_page(edit state: State, edit tx: Tx, query: PageQuery, memory: StoreMemor
   // The page is composed as it was asked for, from all that's on offer, with coins tossed for it.
   claim before compose(_, _, asked, offered, coins, _) {
     asked == query
-      and last on_offer returned found
+      and last scroll.on_offer returned found
       and found == offered
       and last draft.toss_coins returned tossed
       and tossed == coins
@@ -154,7 +124,7 @@ fn add_page(edit state: State, edit tx: Tx, query: PageQuery, memory: StoreMemor
 
   id = tx.new_id()
   enrolled = trial_for(state, tx.user_id, memory)
-  offered = on_offer(state, tx, query.after)
+  offered = scroll.on_offer(state, tx, query.after)
   page = compose(state, tx, query, offered, draft.toss_coins(query.size), enrolled)
   state.pages.insert((tx.user_id, id), Private(tx.user_id, page))
   if page.trial is some(trial) and not page.lineup.picks.is_empty() {
@@ -163,11 +133,6 @@ fn add_page(edit state: State, edit tx: Tx, query: PageQuery, memory: StoreMemor
   }
 
   id
-}
-
-fn on_offer(state: State, tx: Tx, after: PageId?) -> List<Candidate> {
-  shown = shown_in_scroll(state, access.writer_for(tx), after)
-  candidates.for_reader(state, tx.user_id, tx.now).filter(it => not shown.has(it.post))
 }
 
 fn limit_for(query: PageQuery, offered: [Candidate]) -> AuthorLimit {
@@ -265,44 +230,9 @@ fn trial_for(state: State, reader: MemberId, memory: StoreMemory) -> (TrialId, T
   if enrollment.includes(id, trial.percent, reader) { (id, trial) } else { none }
 }
 
-// Enough to reach the end of a feed one post at a time, and then be sent an empty page.
-const longest_scroll = candidates.window + 1
-
-// Returns the posts on the page `last`, and on those that the reader scrolled through to reach it.
-fn shown_in_scroll(state: State, viewer: access.Viewer, last: PageId?) -> Set<PostId> {
-  var shown = Set<PostId>(), next = copy last
-  for _ in 0..longest_scroll {
-    page = access.page(state, viewer, next else return shown)
-    for pick in page.lineup.picks { shown.add(pick.post) }
-    next = page.previous
-  }
-
-  fail error.conflict("this scroll is too long, so start another", code: "scroll_too_long")
-}
-
 fn show(caller: SignedIn<Text>, request: Request, id: Str) -> PageView {
   // A page that the caller knows of was served before this, so its authors are here.
   everyone = database.members()
   viewer = access.viewer_for(caller)
   database.read(request, state => view_saved(state, everyone, viewer, id))
-}
-
-pub fn view_saved(
-  state: State,
-  everyone: members.Members,
-  viewer: access.Viewer,
-  id: PageId,
-) -> PageView {
-  // A reader is shown any unexpired page of their own, and no other.
-  claim if state.unexpired_page(viewer.id(), id, viewer.now) is some(page) {
-    succeeds and result.id == id and result.shows(page, state, everyone)
-  } else {
-    fails
-  }
-
-  view(state, everyone, id, access.page(state, viewer, id))
-}
-
-fn forget(edit state: State, edit _tx: Tx, expired: (MemberId, PageId)) {
-  state.pages.remove(expired)
 }

@@ -1,8 +1,6 @@
 import codec
 import tasks
-import server/scenarios {
-  TestClient, becomes_true, consistently, day, kill, main_host, move_clock, start,
-}
+import server/scenarios { kill, main_host, start, TestClient }
 import ./scenes {
   define_ranking, follow, manager, open_page, publish, react, reader_of_two, set_current,
   set_percent, sign_up, texts_on, with_server,
@@ -185,100 +183,6 @@ test "a page that can be retried doesn't save its posts again" {
     }
 
     expect 0 < bytes_on_disk() - before < 10 * 4_000
-  })
-}
-
-test "scrolling on repeats no post, even when new ones arrive" {
-  with_server(() => {
-    (ann, bo) = (sign_up("ann"), sign_up("bo"))
-    follow(ann, bo)
-    for text in ["1", "2", "3", "4"] { _ = publish(bo, text) }
-    first = open_page(ann, "size=2")
-    _ = publish(bo, "5")
-    second = open_page(ann, "size=2&after={first.text_at("id")}")
-    third = open_page(ann, "size=2&after={second.text_at("id")}")
-    expect [first, second, third].map(texts_on) == [["4", "3"], ["5", "2"], ["1"]]
-
-    expect texts_on(open_page(ann, "size=2")) == ["5", "4"]
-    expect bo.post("/pages?after={first.text_at("id")}", "").status() == 404
-  })
-}
-
-test "scrolling on twice from one page gives the same posts" {
-  with_server(() => {
-    (ann, bo, cy) = reader_of_two()
-    for (author, text) in [(cy, "c1"), (bo, "b1"), (bo, "b2")] { _ = publish(author, text) }
-    first = open_page(ann, "size=1")
-    expect texts_on(first) == ["b2"]
-    for _ in 0..2 {
-      expect texts_on(open_page(ann, "size=1&after={first.text_at("id")}")) == ["b1"]
-    }
-  })
-}
-
-test "a scroll to the end has the 500 newest posts once each, less those reacted to" {
-  with_server(() => {
-    town = Town()
-    ann = town.add_reader("ann")
-    posts = List.filled_by(510, i => {
-      publish(if i % 3 == 0 { town.friend } else { town.stranger }, "hello")
-    })
-
-    expect react(ann, open_page(ann), posts[509]).status() == 204
-    _ = town.try_close(100)
-
-    var shown = List<Text>(), last = ""
-    for size in List.filled(10, 49) + [9, 0] {
-      page = open_page(ann, "size=49&after={last}")
-      expect page.int_at("posts.size") == size
-      for place in 0..size { shown.push(page.text_at("posts.{place}.id")) }
-      last = page.text_at("id")
-    }
-
-    expect shown.sorted() == posts[10..509]
-  })
-}
-
-test "a scroll has at most 501 pages" {
-  with_server(() => {
-    ann = sign_up("ann")
-    var last = ""
-    for _ in 0..501 { last = open_page(ann, "after={last}").text_at("id") }
-    expect ann.post("/pages?after={last}", "").status() == 409
-  })
-}
-
-test "a page is kept for a week" {
-  with_server(() => {
-    ann = sign_up("ann")
-    path = "/pages/{open_page(ann).text_at("id")}"
-    move_clock(7 * day - 1m)
-    expect consistently(10s, () => ann.get(path).status() == 200)
-    move_clock(1m)
-    expect becomes_true(10s, () => ann.get(path).status() == 404)
-  })
-}
-
-// Each use comes at once, before the job that removes pages has noticed the time.
-test "every use of a page works for a week, and no longer" {
-  with_server(() => {
-    (ann, bo) = (sign_up("ann"), sign_up("bo"))
-    follow(ann, bo)
-    post = publish(bo, "hello")
-    id = open_page(ann).text_at("id")
-    move_clock(1h)
-    second = open_page(ann, "after={id}").text_at("id")
-    (method, path, status) = each(
-      ("GET", "/pages/{id}", 200),
-      ("PUT", "/pages/{id}/reactions/{post}", 204),
-      ("POST", "/pages?after={id}", 201),
-      ("POST", "/pages?after={second}", 201),
-    )
-
-    move_clock(7 * day - 1h - 1s)
-    expect ann.call(method, path, "").status() == status
-    move_clock(1s)
-    expect ann.call(method, path, "").status() == 404
   })
 }
 

@@ -14,6 +14,7 @@ import server/saved_state
 import server/saved_state_disk
 import ./access
 import ./accounts
+import ./expiry
 import ./feed
 import ./first_manager
 import ./follows
@@ -42,6 +43,7 @@ fn add_routes(edit router: http.Router<Text>) {
   trials.add_routes(edit router)
   schedule.add_job(edit router)
   feed.add_routes(edit router)
+  expiry.add_job(edit router)
   reactions.add_routes(edit router)
   reports.add_routes(edit router)
   router.health("/healthz", () => true)

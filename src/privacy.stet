@@ -4,13 +4,15 @@ import error
 import server/members { Members }
 import server/private_rows { Private }
 import ./access { Viewer }
-import ./feed { PageView }
+import ./page_view { PageView }
 import ./state { Credit, MemberId, Page, PageId, PostId, Reaction, State }
 
 type Answer = replied(PageView) | refused(error.Error)
 
 fn ask_for(state: State, everyone: Members, viewer: Viewer, id: PageId) -> Answer {
-  :replied(feed.view_saved(state, everyone, viewer, id) catch refusal { return :refused(refusal) })
+  :replied(page_view.view_saved(state, everyone, viewer, id) catch refusal {
+    return :refused(refusal)
+  })
 }
 
 // Adding, replacing or removing another reader's page makes no difference to what someone gets when
@@ -47,7 +49,7 @@ pub fn pickers_are_hidden(
   has_same_posts = page.lineup.picks.map(it => it.post) == other.lineup.picks.map(it => it.post)
   if page.served_at != other.served_at or not has_same_posts { return true }
 
-  feed.view(state, everyone, id, page) == feed.view(state, everyone, id, other)
+  page_view.view(state, everyone, id, page) == page_view.view(state, everyone, id, other)
 }
 
 // A page looks the same whatever rankings and trials there are, and whoever is in them.
@@ -60,13 +62,13 @@ pub fn trials_are_hidden(
 ) -> Bool fails nothing {
   claim result
 
-  before = feed.view(state, everyone, id, page)
+  before = page_view.view(state, everyone, id, page)
   state.rankings = copy other.rankings
   state.current_ranking = other.current_ranking
   state.trials = copy other.trials
   state.participants = copy other.participants
   state.votes = copy other.votes
-  before == feed.view(state, everyone, id, page)
+  before == page_view.view(state, everyone, id, page)
 }
 
 // A page looks the same whoever was credited with a reaction.
@@ -81,10 +83,10 @@ pub fn credits_are_hidden(
   claim result
 
   reaction = state.reactions.get(key) else return true
-  before = feed.view(state, everyone, id, page)
+  before = page_view.view(state, everyone, id, page)
   spec was = state
   state.reactions.put(key, Reaction { ..reaction, credit })
   prove every post: PostId { state.saved_reactions(post) == was.saved_reactions(post) }
-  after = feed.view(state, everyone, id, page)
+  after = page_view.view(state, everyone, id, page)
   before == after
 }
