@@ -3,7 +3,8 @@ import server/http
 import server/saved_state { Tx }
 import ./draft { AuthorLimit, Side }
 import ./ranking { Candidate }
-import ./state { Page, PageId, State, Trial, TrialId }
+import ./state { Page, PageId, State, TrialId }
+import ./trial { Trial }
 
 pub type PageSize = Int where 1 <= it <= 50
 pub type PerAuthor = Int where 1 <= it <= 50

@@ -7,7 +7,8 @@ import ./draft
 import ./enrollment
 import ./room { StoreMemory }
 import ./scroll
-import ./state { MemberId, PageId, State, Trial, TrialId }
+import ./state { MemberId, PageId, State, TrialId }
+import ./trial { Trial }
 
 pub fn add_page(edit state: State, edit tx: Tx, query: PageQuery, memory: StoreMemory) -> PageId {
   // The page is composed as it was asked for, from all that's on offer, with coins tossed for it.

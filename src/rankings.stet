@@ -6,6 +6,7 @@ import server/verbs { Verbs }
 import ./ranking { Ranking, Weight }
 import ./schedule
 import ./state { built_in_name, database, RankingName, State }
+import ./trials
 
 pub fn add_routes(edit router: http.Router<Text>) {
   // Each of these routes is for managers alone.
@@ -63,24 +64,13 @@ pub fn check_exists(state: State, name: RankingName) {
   }
 }
 
-pub fn check_no_trial_is_open(state: State) {
-  (_, trial) = state.open_trial() else return
-
-  // Ending a trial in its grace would lose its run.
-  if trial.ended_at is not none and trial.next_due() is some(due) {
-    fail error.conflict("wait for the last trial's verdict, at {due}", code: "awaiting_verdict")
-  }
-
-  fail error.conflict("end the running trial first", code: "trial_running")
-}
-
 data Choice is Json { name: RankingName }
 
 fn make_current(caller: Staff<Text>, request: Request, choice: Choice) -> Response {
   database.write(request, caller, (state, tx) => {
     schedule.catch_up(edit state, edit tx)
     check_exists(state, choice.name)
-    check_no_trial_is_open(state)
+    trials.check_none_is_open(state)
     state.current_ranking = choice.name
     http.json_of(200, view(state, choice.name))
   })

@@ -6,8 +6,9 @@ import ./scenes {
   begin_trial, follow, open_page, preference_at, publish, react_to_text, set_current, sign_up,
   texts_on, with_server,
 }
-import ./state { Credit, Reaction, Trial }
+import ./state { Credit, Reaction }
 import ./town { Town }
+import ./trial { Trial }
 
 with scenarios
 

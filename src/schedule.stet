@@ -4,7 +4,8 @@ import server/jobs
 import server/saved_state { Tx }
 import ./outcome { Tally }
 import ./plan { Plan }
-import ./state { database, is_a_manager, manager_role, State, Trial, TrialId }
+import ./state { database, is_a_manager, manager_role, State, TrialId }
+import ./trial { Trial }
 import ./verdict { Verdict }
 
 pub fn add_job(edit router: http.Router<Text>) {
@@ -50,8 +51,7 @@ pub fn catch_up(edit state: State, edit tx: Tx) {
 
   tx.allow_when_full()
   var trial = run_until(was, plan, tx.now)
-  decided_at = trial.time_at(plan.seconds + plan.grace)
-  if trial.awaits_verdict() and decided_at <= tx.now {
+  if trial.stage() is :awaiting_verdict(decided_at) and decided_at <= tx.now {
     tally = tally_of(state, id)
     result = verdict.result_of(tally, plan.min_votes)
     adopted = plan.adopt and result == :proposed and is_a_manager(tx.members, trial.started_by)

@@ -7,11 +7,11 @@ import server/private_rows { Private }
 import server/saved_state { Tx }
 import server/store
 import ./draft { Lineup, Side }
-import ./enrollment { Percent }
-import ./plan { Plan }
+import ./enrollment
 import ./ranking { Ranking }
 import ./room
-import ./verdict { result_of, Verdict }
+import ./trial { Trial }
+import ./verdict { result_of }
 
 // A manager has this role or a higher one, and other members have 0.
 pub const manager_role = 1
@@ -47,35 +47,6 @@ pub type RankingName = Text where 1 <= it.size <= 100
 // The ranking that's there before managers have defined any. It isn't in the table.
 pub const built_in_name: RankingName = "newest"
 const built_in = Ranking { freshness: 100, closeness: 0, popularity: 0 }
-
-pub data Trial {
-  current: RankingName,
-  proposed: RankingName,
-  percent: Percent,
-  started_at: Moment,
-  ended_at: Moment?,
-  plan: Plan? = none,
-  verdict: Verdict? = none,
-  started_by: MemberId? = none,  // It's none in data from before there were plans.
-}
-
-pub fn Trial.awaits_verdict(self) -> Bool { @plan is not none and @verdict is none }
-
-// An open trial holds off other trials, and changes of the current ranking.
-pub fn Trial.is_open(self) -> Bool { @ended_at is none or @awaits_verdict() }
-
-// The time that many seconds after its start.
-pub fn Trial.time_at(self, seconds: Int) -> Moment { @started_at + 1s * seconds }
-
-// When its plan next has something to do. A step that has been taken or overtaken doesn't count.
-pub fn Trial.next_due(self) -> Moment? {
-  plan = try @plan
-  if not @is_open() { return none }
-  if @ended_at is not none { return @time_at(plan.seconds + plan.grace) }
-  @time_at(plan.steps.first_where(step => step.percent > @percent)?.at else plan.seconds)
-}
-
-pub fn Trial.is_behind(self, now: Moment) -> Bool { @next_due() is some(due) and due <= now }
 
 // A trial has each of these keys while it applies, and no two may share one.
 const running_key = "running"

@@ -2,7 +2,8 @@
 // would notice if a rule were weakened or removed.
 
 import ./outcome { Tally }
-import ./plan { Step }
+import ./plan { Plan, Step }
+import ./verdict { Verdict }
 
 // Returns whether the rules let `user_id` make this edit to `before`. "boss" is a manager.
 fn allows(before: State, user_id: Str, make_edit: fn(edit State)) -> Bool {

@@ -271,7 +271,7 @@ fn trials_only_widen(before: State, after: State) -> Bool {
     Trial { percent, ended_at, verdict, .. } = trial
     percent >= was.percent
       and (was.ended_at is none or (ended_at == was.ended_at and percent == was.percent))
-      and (verdict == was.verdict or was.awaits_verdict())
+      and (verdict == was.verdict or was.is_undecided())
       and trial == Trial { ..was, percent, ended_at, verdict }
   })
 }

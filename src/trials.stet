@@ -8,7 +8,8 @@ import ./paging { Listing }
 import ./plan { Plan }
 import ./rankings { RankingView }
 import ./schedule
-import ./state { database, RankingName, State, Trial, TrialId }
+import ./state { database, RankingName, State, TrialId }
+import ./trial { Trial }
 import ./verdict { VerdictView }
 
 pub fn add_routes(edit router: http.Router<Text>) {
@@ -64,7 +65,7 @@ fn begin(caller: Staff<Text>, request: Request, new: NewTrial) -> Response {
   database.write(request, caller, (state, tx) => {
     schedule.catch_up(edit state, edit tx)
     rankings.check_exists(state, new.proposed)
-    rankings.check_no_trial_is_open(state)
+    check_none_is_open(state)
     id = tx.new_id()
     trial = Trial {
       current: state.current_ranking,
@@ -79,6 +80,18 @@ fn begin(caller: Staff<Text>, request: Request, new: NewTrial) -> Response {
     state.trials.insert(id, trial)
     Created(view(state, id, trial)).respond()
   })
+}
+
+// Call it before starting a trial, or changing the current ranking.
+pub fn check_none_is_open(state: State) {
+  (_, trial) = state.open_trial() else return
+
+  // Ending a trial in its grace would lose its run, so this doesn't advise that.
+  if trial.stage() is :awaiting_verdict(due) {
+    fail error.conflict("wait for the last trial's verdict, at {due}", code: "awaiting_verdict")
+  }
+
+  fail error.conflict("end the running trial first", code: "trial_running")
 }
 
 data Share is Json { percent: Percent }
@@ -105,7 +118,7 @@ fn end(caller: Staff<Text>, request: Request, id: Str) -> Response {
     var trial = error.found(state.trials.get(id))
     if trial.is_open() {
       if trial.ended_at is none { trial.ended_at = tx.now }
-      if trial.awaits_verdict() { trial.verdict = schedule.stopped(state, id, tx.now) }
+      if trial.is_undecided() { trial.verdict = schedule.stopped(state, id, tx.now) }
       state.trials.put(id, trial)
     }
 
