@@ -44,7 +44,9 @@ fn serve(caller: SignedIn<Text>, request: Request, query: PageQuery) -> Response
 
     schedule.catch_up(edit state, edit tx)
     prove state.is_on_schedule(tx.now)
-    receipt.of(add_page(edit state, edit tx, query, memory))
+    added = add_page(edit state, edit tx, query, memory)
+    prove state.is_on_schedule(tx.now)
+    receipt.of(added)
   })
 
   page_id = receipt.page_in(kept)

@@ -10,7 +10,11 @@ pub spec fn is_for(response: Response, id: PageId) -> Bool {
   response.bytes() is some(body) and json.means(json.unmarked(body), Receipt { id })
 }
 
-pub fn of(id: PageId) -> Response { Created(Receipt { id }).respond() }
+pub fn of(id: PageId) -> Response {
+  claim is_for(result, id)
+
+  Created(Receipt { id }).respond()
+}
 
 pub fn page_in(kept: Response) -> PageId {
   json.decode<Receipt>(kept.bytes() else panic("a receipt has no secret")).id

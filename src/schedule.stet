@@ -65,6 +65,15 @@ pub fn catch_up(edit state: State, edit tx: Tx) {
 fn run_until(take trial: Trial, plan: Plan, now: Moment) -> Trial {
   claim result == Trial { ..old trial, percent: result.percent, ended_at: result.ended_at }
   claim result.percent >= old trial.percent
+  claim if (old trial).ended_at is not none { result == old trial }
+
+  // It takes no step, and has no end, before that's due.
+  claim result.percent == old trial.percent
+    or plan.steps.any(step => step.percent == result.percent and result.time_at(step.at) <= now)
+  claim result.ended_at == old trial.ended_at
+    or (result.ended_at == result.time_at(plan.seconds) and result.time_at(plan.seconds) <= now)
+
+  // It leaves out nothing that's due.
   claim if result.ended_at is none {
     now < result.time_at(plan.seconds)
       and plan.steps.all(step => now < result.time_at(step.at) or result.percent >= step.percent)

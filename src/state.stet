@@ -1,6 +1,6 @@
 // The stored data. Each change has to pass the rules in state_rules.stet, and is synced to a log on
 // disk before its response is sent.
-part state_rules
+part state_rules, rules_on_members, rules_on_pages, rules_on_reactions, rules_on_trials
 
 import server/members
 import server/private_rows { Private }
@@ -222,6 +222,14 @@ pub fn State.open_trial(self) -> (TrialId, Trial)? {
   }
 
   @trials.find(it => it.status, open_key)
+}
+
+// A running trial has taken its plan's steps that are due, and its end is still to come.
+pub spec fn State.is_on_schedule(self, now: Moment) -> Bool {
+  (_, trial) = @running_trial() else return true
+  plan = trial.plan else return true
+  now < trial.time_at(plan.seconds)
+    and plan.steps.all(step => now < trial.time_at(step.at) or trial.percent >= step.percent)
 }
 
 // For claims, which may look at any reader's page.
