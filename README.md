@@ -1,53 +1,74 @@
 # Two Rankings in One Feed
 
-An HTTP feed service that tells release managers whether a proposed ranking beats the current one.
-Members post, follow and react. For a share of readers, the two rankings take turns picking each
-page's posts, with a coin for who goes first in each round. Reactions are credited to the picker,
-and a report gives wins, losses and ties by reader, with a sign test. A trial that has a plan runs
-by itself, and gets one final verdict.
+This is an HTTP feed service that tells release managers whether a proposed way of ranking posts
+beats the current one. Members post, follow each other and react to posts. In a *trial*, some of
+them get pages on which the two rankings take turns picking posts, with a coin for who goes first in
+each round. Each reaction is credited to the ranking that picked the post, and a report says how
+many readers preferred each ranking, and whether that could be chance. A trial that has a *plan*
+runs by itself, and gets one final verdict.
 
-## Running it
+## Running a trial
+
+Build the server and start it:
 
     stet build
     MANAGER_NAME=boss MANAGER_PASSWORD='a long password' tmp/main
 
 That adds the first manager, listens on 127.0.0.1:8080 and saves its data in data/. `HOST`, `PORT`
-and `DATA` change those. In another shell, with curl and python3:
+and `DATA` change those.
+
+Then run this in another shell. It needs curl, python3 and a server with no data yet. It tries a
+ranking that favors friends against the built-in `newest`, on six readers who all like their
+friend's post.
 
 ```sh
-call() { curl -s -X "$2" "127.0.0.1:8080$3" -H "Authorization: Bearer $1" ${4:+--json "$4"}; }
-field() { python3 -c "import json, sys; print(json.load(sys.stdin)$1)"; }
-enter() {
-  curl -s "127.0.0.1:8080$1" -d "name=$2&password=a+long+password" | field '["token"]'
+call() {
+  curl -s -X "$2" "127.0.0.1:8080$3" -H "Authorization: Bearer $1" \
+    -H 'Content-Type: application/json' -d "$4"
 }
-boss=$(enter /login boss); ann=$(enter /join ann); bo=$(enter /join bo)
+field() { python3 -c "import json, sys; print(json.load(sys.stdin)$1)"; }
+enter() { curl -s "127.0.0.1:8080$1" -d "name=$2&password=a+long+password" | field '["token"]'; }
 
-call $boss POST /rankings '{"name": "friends", "freshness": 1, "closeness": 3, "popularity": 1}'
-trial=$(call $boss POST /trials '{"proposed": "friends", "percent": 100, "plan": {"seconds": 5}}' |
+boss=$(enter /login boss); bo=$(enter /join bo); cy=$(enter /join cy)
+liked=$(call $bo POST /posts '{"text": "From a friend"}' | field '["id"]')
+call $cy POST /posts '{"text": "A newer post"}' > /dev/null
+
+call $boss POST /rankings \
+  '{"name": "friends", "freshness": 1, "closeness": 3, "popularity": 1}' > /dev/null
+trial=$(call $boss POST /trials '{"proposed": "friends", "percent": 100, "plan": {"seconds": 10}}' |
   field '["id"]')
 
-post=$(call $bo POST /posts '{"text": "Hello"}' | field '["id"]')
-call $ann PUT /following/bo
-page=$(call $ann POST /pages | field '["id"]')
-call $ann PUT /pages/$page/reactions/$post
+for name in ann di ed flo gus hal; do
+  reader=$(enter /join $name)
+  call $reader PUT /following/bo; call $reader PUT /following/cy; call $bo PUT /following/$name
+  page=$(call $reader POST /pages | field '["id"]')
+  call $reader PUT /pages/$page/reactions/$liked
+done
 
-call $boss GET /trials/$trial/report
-sleep 7
-call $boss GET /trials/$trial/report | field '["trial"]["verdict"]'
+sleep 12
+report=$(call $boss GET /trials/$trial/report)
+for name in wins losses p_value result; do
+  echo "$name: $(echo "$report" | field "['trial']['verdict']['$name']")"
+done
 ```
 
-**To change a first manager's password,** restart with their name and the new `MANAGER_PASSWORD`.
-That ends all of their sessions, and keeps their id, rights, plans and appointments. A password
-that's the same, missing, or one that joining would refuse changes nothing, so check that the new
-one logs in. Naming any other member changes nothing about them. The first start on data from a
-build that couldn't do this ends the named first manager's sessions once.
+Once the trial's ten seconds are up, it prints the verdict. All six readers preferred the proposed
+ranking, and a split that uneven comes by chance only 3% of the time, so it wins.
+
+```text
+wins: 6
+losses: 0
+p_value: 0.03125
+result: proposed
+```
 
 ## Routes
 
-`POST /join` and `POST /login` take a `name` and a `password`, and return a bearer `token`, which
-the rest need, apart from `GET /healthz`. Bodies are JSON. A write can be retried safely under an
-`Idempotency-Key` header. A list that has `items` takes `?limit=` and `?from=`, which is the last
-reply's `next`.
+`POST /join` and `POST /login` take a `name` and a `password`, as a form or as JSON. They return a
+bearer `token`, which the other routes need, apart from `GET /healthz`. Other bodies are JSON. A
+write that has an `Idempotency-Key` header can be retried safely for a day, and after that it's
+carried out again. A list that has `items` takes `?limit=` and `?from=`, which is the last reply's
+`next`. NOTES.md has the quotas and the smaller rules.
 
 | For members | |
 |-|-|
@@ -71,21 +92,29 @@ reply's `next`.
 | `GET /managers` | Lists the managers as `{id, name, first}`, in the order that they joined. Only the first manager can |
 | `PUT`, `DELETE /managers/:name` | Appoints or dismisses a manager. Only the first manager can |
 
-## Limiting one author's posts
+## Pages and scrolls
+
+A page is chosen from the posts *on offer*. Those are the 500 newest by the members whom the reader
+follows, less any that the reader has reacted to or was shown earlier in the scroll. An older post
+is never on offer, even if the page is short.
 
 `per_author` is optional, and from 1 to 50. A post whose author already has that many higher on the
 page is passed over, and the posts below move up, until the page is full or none on offer fits. In a
 trial, a ranking whose post is passed over keeps its turn, and picks its best post that fits.
 
 The limit is for that one page. Each page of a scroll counts afresh, and may have another limit or
-none. A post that was passed over can't be reacted to on that page, and is still on offer further
-down the scroll. **So with `per_author`, a short page may have more after it, and only an empty one
-is the end.**
+none. A post that was passed over can't be reacted to on that page. It's still on offer further down
+the scroll, unless new posts push it out of the 500. **So with `per_author`, a short page may have
+more after it, and only an empty one is the end.**
+
+Limited scrolls use up a member's quota of 10,000 saved pages fast. If one author fills the feed, a
+scroll with `per_author=1` takes 501 pages.
 
 ## Scores and reports
 
 A post's score is the weighted sum of three signals, each from 0 to 1. Of equal scores, the newer
-post comes first.
+post comes first. Each signal is rounded to millionths, so two scores that are equal by this table
+may not tie.
 
 | Signal | Value |
 |-|-|
@@ -102,6 +131,9 @@ losses.
 
 **Each account is a vote,** and anyone may join. So one person with six accounts can decide a small
 trial.
+
+**Posts that a reader didn't react to come back on each new scroll,** and that can turn a verdict.
+An app avoids it by naming the reader's last page in `after`.
 
 **A report can move for up to 7 days after its trial ends,** since a reaction on one of the trial's
 pages counts until that page expires.
@@ -149,9 +181,14 @@ the report. `result` is the first of these that fits:
 The proposal is adopted just when `adopt` is true, the result is `proposed`, and whoever started the
 trial is a manager at the verdict's time.
 
-Take a backup before upgrading from a build without plans, which won't open the data again.
+## Changing a first manager's password
 
-## Memory
+Restart the server with their name and the new `MANAGER_PASSWORD`. That ends all of their sessions,
+and keeps their id, rights, plans and appointments. A password that's the same, missing, or one that
+joining would refuse changes nothing, so check that the new one logs in. Naming any other member
+changes nothing about them.
+
+## Memory and disk
 
 Posts' texts, pages and the replies that are kept for retries are on disk, so the length of a post
 makes no difference to memory. `STET_MEMORY=256M` is enough for three members to fill their quotas
@@ -190,14 +227,31 @@ server, with up to 60 saved up. On a full server, pages of 50 began to be held u
 500,000 at 48 MB and 700,000 at 256 MB. At 48 MB, showing 50 of the longest posts could get 503 by
 then.
 
-**Raise `STET_MEMORY` before upgrading** if the data is past these figures, as earlier builds took
-two to four times as many rows. It opens, but as a full server, and its pages are soon slowed.
+**On a full disk, writes get 507,** even new pages and ending a trial. A plan waits until there's
+room, and keeps its planned times.
 
-The first start on data from a build that kept posts in memory moves them to disk, and needs no more
-memory than that build had. For a full 256 MB it took 2 s with the longest posts, and 10 s with the
-shortest. That build can't open the data afterward, so take a backup first.
+## Upgrading
+
+Take a backup first, because the first start changes the data. A build from before plans, from
+before posts were kept on disk, or from before the memory limit above won't open it again.
+
+- **If the old build had no memory limit,** it took two to four times as many rows. Raise
+  `STET_MEMORY` first if the data is past the figures above. Otherwise it opens, but as a full
+  server, and its pages are soon slowed.
+- **If it couldn't change a first manager's password,** the first start ends the named first
+  manager's sessions once.
+- **If it kept posts in memory,** the first start moves them to disk, and needs no more memory than
+  that build had. For a full 256 MB that took 2 s with the longest posts, and 10 s with the
+  shortest.
 
 ## What's proved, and what's only tested
+
+A rule that's *proved* holds for every input, and `stet prove` checks that. One that's *only tested*
+has held in the cases that `stet test --scripts` and the scripts in slow/ try. The main promises are
+proved: no page has a post twice, the rankings' pick counts differ by one at most, widening a trial
+keeps everyone in it, and a reaction is credited once, to the ranking that picked the post. The
+scores, the p-value, and what survives crashes, disk faults and simultaneous requests are only
+tested.
 
 The proofs take the library's store and sign-in on trust. Those about what's saved cover every route
 and job. Those about a reply stop at the function that its handler calls, so reading the request,
@@ -205,110 +259,127 @@ passing it to that function and sending the result are only tested. So is writin
 For `POST /pages`, the proofs also cover its handler and its JSON, but not reading `size`,
 `per_author` and `after` from the URL, or their defaults.
 
-**Pages**
+### Pages
+These are proved:
+- No saved page has a post twice, and its two pick counts differ by one at most.
+- Each pick is the best-scoring post left on offer that fits `per_author`, by its picker's own
+  ranking, or by the current one outside a trial.
+- A page has no more posts by one author than `per_author`.
+- A page is only short if no other post on offer would fit, and only empty if none is on offer. If
+  `per_author` is at least `size`, a short page has every post on offer.
+- Each round has its own random draw from two values, which decides who picks first.
+- A reply that shows a page, new or again, has just the saved page's posts, in its order, each with
+  its saved text.
+- A request for a new page gets the page that it saved, if the store hands back the page id that it
+  was given.
+- A page that's 7 days old isn't shown, and takes no reaction.
 
-The posts *on offer* are the 500 newest by those whom the reader follows, less any that the reader
-has reacted to or was shown earlier in the scroll. An older post is never on offer, even if the page
-is short, and new posts can push out one that was passed over.
-- Proved: no saved page has a post twice, and its two pick counts differ by one at most.
-- Proved: each pick is the best-scoring post left on offer that fits `per_author`, by its picker's
-  own ranking, or by the current one outside a trial.
-- Proved: a page has no more posts by one author than `per_author`.
-- Proved: a page is only short if no other post on offer would fit, and only empty if none is on
-  offer. If `per_author` is at least `size`, a short page has every post on offer.
-- Only tested, though those rules rest on it: finding the posts on offer and who wrote each, their
-  scores, and looking up a ranking's weights. src/model.tests compares those with a plain model, on
-  pages of up to 50.
-- Proved: each round has its own random draw from two values, which decides who picks first.
-- Proved: a reply that shows a page, new or again, has just the saved page's posts, in its order,
-  each with its saved text.
-- Proved: a request for a new page gets the page that it saved, if the store hands back the page id
-  that it was given.
-- Only tested: that the store does so, that a retry gets the first request's page, and that a post
-  is saved with the text that was sent.
-- Proved: a page that's 7 days old isn't shown, and takes no reaction.
-- Only tested: that scrolling to an empty page shows every post on offer once
-  (src/per_author.tests), and that a valid request for a new page isn't refused.
-- Only tested: that the draws are even. test/coins.stet measures 62,500 rounds on the built server,
-  and fails if a side leads more than 51.2% of them, or 56% at any one place on the page.
+These are only tested:
+- The posts on offer, their authors, their scores and a ranking's weights are found correctly. The
+  rules above rest on that. src/model.tests compares them with a plain model, on pages of up to 50.
+- The store hands back that id, a retry gets the first request's page, and a valid request for a new
+  page isn't refused.
+- If nothing else changes, scrolling to an empty page shows every post on offer once
+  (src/per_author.tests).
+- The draws are even. test/coins.stet measures 62,500 rounds on the built server, and fails if a
+  side leads more than 51.2% of them, or 56% at any one place on the page.
 
-**Posts**
-- Proved: a new post goes into its author's timeline, which feeds and lists are made from. Nothing
-  is removed from a timeline, or added without a post of that author and time.
-- Only tested: that posts from an earlier build's data get there too, and how much memory the server
-  needs. test/memory.stet sends it more text than it has memory for. `slow/memory.py tmp/main` fills
-  three quotas in 256 MB, and given an earlier build too, upgrades from that one when it's full.
+### Posts, memory and disk
+These are proved:
+- A new post goes into its author's timeline, which feeds and lists are made from. Nothing is
+  removed from a timeline, or added without a post of that author and time.
+- Once the rows have had their share of memory, no member's request adds to what's counted for them.
 
-**Memory**
-- Proved: once the rows have had their share, no member's request adds to what's counted for them.
-- Only tested: that the share is set at each start, that each member is counted, that the bytes in
-  the table are about right, and all that's said to work on a full server. `slow/full_server.py
-  tmp/main` fills 48 MB, or 256 MB with `large`, and keeps it busy for two minutes.
-  test/full_server.py is a shorter run.
+These are only tested:
+- A post is saved with the text that was sent, and posts from an earlier build's data get into the
+  timelines too.
+- Posts' texts take no memory. test/memory.stet sends the server more text than it has memory for.
+  `slow/memory.py tmp/main` fills three quotas in 256 MB, and given an earlier build too, upgrades
+  from that one when it's full.
+- The share is set at each start, each member is counted, and the bytes in the table are about
+  right.
+- A server whose memory or disk is full does what's said above. `slow/full_server.py tmp/main` fills
+  48 MB, or 256 MB with `large`, and keeps it busy for two minutes. test/full_server.py is a shorter
+  run. The full disk is a simulated one.
 
-**Trials**
-- Proved: a trial's share never shrinks, a reader who is in at one share is in at every wider one,
-  and everyone whom a trial has counted is still within its share.
-- Proved: a page is only marked as a trial's when that trial is running and its reader is in it. It
-  always is then, unless they aren't counted yet and there's no room. Whether there's room is only
-  tested.
-- Only tested: that a share of n percent has about that many readers, and that a manager's valid
-  request to start, widen or end a trial is carried out.
+### Trials
+These are proved:
+- A trial's share never shrinks, a reader who is in at one share is in at every wider one, and
+  everyone whom a trial has counted is still within its share.
+- A page is only marked as a trial's when that trial is running and its reader is in it. It always
+  is then, unless they aren't counted yet and there's no room.
 
-**Reactions and reports**
-- Proved: a member has one reaction to a post at most, and it never changes. It's credited to the
-  trial and the picker that are saved with the page that it names, which is one of that member's
-  own. They can react to any post on such a page until it expires, within their quota and while the
-  server has room.
-- Proved: a reader who was served blended posts, or has a credited reaction, is among the trial's
-  readers for good. Its report counts each of them once, as a win, a loss or a tie by their saved
-  reactions, and its totals are the sums of those reactions.
-- Proved: a report names a winner just when more readers preferred that ranking and the p-value of
-  its wins and losses is under 0.05. A lead of one reader never wins.
-- Only tested: the list of a trial's readers, the preference's numbers, and the p-value itself,
-  including that equal rankings make a winner less than 5% of the time.
+These are only tested:
+- The server tells correctly whether there's room to count a reader.
+- A share of n percent has about that many readers.
+- A manager's valid request to start, widen or end a trial is carried out.
 
-**Plans and verdicts**
-- Proved: a saved plan or verdict never changes.
-- Proved: a plan only widens its trial, to a step that's due. No page is blended from the planned
-  end on, or served before a step that's due has been taken.
-- Proved: unless a manager stops it before its verdict's time, a trial's end and verdict have
-  exactly the planned times, and its result follows from its counts and `min_votes`.
-- Proved: a planned trial's count of wins and losses keeps in step with its readers' saved
-  reactions, and the verdict uses that count. No reaction made after a verdict's time gets into it.
-- Proved: a plan only changes the current ranking together with a new verdict, if it says to adopt,
-  and its proposal won a full run. When a verdict is reached, such a winner is adopted just if the
-  trial's starter is a manager.
-- Only tested: that appointing or dismissing can't get ahead of a late verdict, which plans are
-  refused, that a trial is saved with the plan that was sent and who sent it, and how a verdict is
-  shown. src/plan_model.tests compares verdicts with a plain model.
-- Only tested: that a plan goes on with no request, within 2 seconds. `slow/full_plan.py tmp/main`
-  tries that with memory full, where each step, the end and the verdict showed within 30 ms.
+### Reactions and reports
+These are proved:
+- A member has one reaction to a post at most, and it never changes. It's credited to the trial and
+  the picker that are saved with the page that it names, which is one of that member's own. They can
+  react to any post on such a page until it expires, within their quota and while the server has
+  room.
+- A reader who was served blended posts, or has a credited reaction, is among the trial's readers
+  for good. Its report counts each of them once, as a win, a loss or a tie by their saved reactions,
+  and its totals are the sums of those reactions.
+- A report names a winner just when more readers preferred that ranking and the p-value of its wins
+  and losses is under 0.05. A lead of one reader never wins.
 
-**Who may do and see what**
-- Proved: posts, follows and reactions are only saved by the member whose they are. Only a manager
-  or a plan changes rankings and trials.
-- Proved: every route for rankings, trials and reports checks the caller's role. That the role it
-  asks for is a manager's is only tested.
-- Proved: `GET /pages/:id` only shows the caller's own page, and its reply or refusal is the same
-  whatever pages others have.
-- Proved: given a page's id, time and posts, the reply that shows it is the same whoever picked the
-  posts, whatever trials there are, and whoever was credited with reactions.
-- Only tested: that no other reply to a reader tells of a trial, a plan, a picker or someone else's
-  page (src/privacy.tests).
-- Only tested: that `GET /managers` has just those who have a manager's rights, and is only for the
-  first manager.
-- Only tested: that a restart replaces a first manager's password and ends their sessions, and does
-  so for nobody else.
-- Not hidden: the posts' order, and how long a reply takes. A reader who opens several pages and
-  sees them shuffled can guess that they're in a trial. While `newest` is current, one post that's
-  above a newer one shows it, and shows that the proposed ranking picked it.
+These are only tested:
+- The list of a trial's readers, the preference's numbers and the p-value are right.
+- Equal rankings make a winner less than 5% of the time.
 
-Checked on every change, at run time: one trial at a time runs or awaits its verdict, it's against
-the current ranking, a page isn't removed early, only the first manager appoints or dismisses, and
-the quotas in NOTES.md.
+### Plans and verdicts
+These are proved:
+- A saved plan or verdict never changes.
+- A plan only widens its trial, to a step that's due. No page is blended from the planned end on, or
+  served before a step that's due has been taken.
+- Unless a manager stops it before its verdict's time, a trial's end and verdict have exactly the
+  planned times, and its result follows from its counts and `min_votes`.
+- A planned trial's count of wins and losses keeps in step with its readers' saved reactions, and
+  the verdict uses that count. No reaction made after a verdict's time gets into it.
+- A plan only changes the current ranking together with a new verdict, if it says to adopt, and its
+  proposal won a full run. When a verdict is reached, such a winner is adopted just if the trial's
+  starter is a manager.
 
-What survives crashes, disk faults and simultaneous requests is only tested.
+These are only tested:
+- Appointing or dismissing can't get ahead of a late verdict.
+- A bad plan is refused, and a trial is saved with the plan that was sent and who sent it.
+- A verdict is shown as it was saved. src/plan_model.tests compares verdicts with a plain model.
+- While the disk has room, a plan goes on with no request, within 2 seconds. `slow/full_plan.py
+  tmp/main` tries that with memory full, where each step, the end and the verdict showed within
+  30 ms.
+
+### Who may do and see what
+These are proved:
+- Posts, follows and reactions are only saved by the member whose they are. Only a manager or a plan
+  changes rankings and trials.
+- Every route for rankings, trials and reports checks the caller's role.
+- `GET /pages/:id` only shows the caller's own page, and its reply or refusal is the same whatever
+  pages others have.
+- Given a page's id, time and posts, the reply that shows it is the same whoever picked the posts,
+  whatever trials there are, and whoever was credited with reactions.
+
+These are only tested:
+- The role that those routes ask for is a manager's.
+- No other reply to a reader tells of a trial, a plan, a picker or someone else's page
+  (src/privacy.tests).
+- `GET /managers` has just those who have a manager's rights, and is only for the first manager.
+- A restart replaces a first manager's password and ends their sessions, and does so for nobody
+  else.
+
+The posts' order isn't hidden, and nor is how long a reply takes. A reader who opens several pages
+and sees them shuffled can guess that they're in a trial. While `newest` is current, and unless the
+clock was set back, one post that's above a newer one shows it, and shows that the proposed ranking
+picked it.
+
+### Checked as the server runs
+These aren't proved, but the server checks them on every change:
+- One trial at a time runs or awaits its verdict, and it's against the current ranking.
+- A page isn't removed early.
+- Only the first manager appoints or dismisses.
+- Nobody goes past the quotas in NOTES.md.
 
 ## Speed
 
